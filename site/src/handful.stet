@@ -1,0 +1,43 @@
+// A run of consecutive coins, and how it rings. Coins are counted from 0 in the code, and from 1 on
+// the page.
+
+// Says of each coin on the track, in order, whether it's a fake.
+pub type Layout = List<Bool>
+
+// The track is a loop of `coin_count` coins, so a handful may run past the last to the first.
+pub data Handful { first: Size, size: Size, coin_count: Size }
+  where first < coin_count and 1 <= size <= coin_count
+
+pub fn Handful.has(self, coin: Size) -> Bool {
+  coin < @coin_count and (@first <= coin < @first + @size or coin + @coin_count < @first + @size)
+}
+
+// The coin that comes `place` coins after the handful's first.
+pub fn Handful.coin_at(self, place: Size) -> Size {
+  require place < @size
+  claim result == (@first + place) % @coin_count
+  claim @has(result)
+
+  if @first + place < @coin_count { @first + place } else { @first + place - @coin_count }
+}
+
+// How many of the handful's coins come before this one, or none if it isn't in the handful.
+pub fn Handful.place_of(self, coin: Size) -> Size? {
+  claim (result is not none) == @has(coin)
+  claim if result is some(place) { place < @size and @coin_at(place) == coin }
+
+  if not @has(coin) { return none }
+  if coin >= @first { coin - @first } else { coin + @coin_count - @first }
+}
+
+pub fn Handful.coins(self) -> List<Size> { List.filled_by(@size, place => @coin_at(place)) }
+
+pub fn Handful.rings_false(self, layout: [Bool]) -> Bool {
+  claim result == any coin in 0..layout.size { layout[coin] and @has(coin) }
+
+  for coin, is_fake in layout {
+    if is_fake and @has(coin) { return true }
+  }
+
+  false
+}
