@@ -1,0 +1,82 @@
+// What the player knows, and all that follows from it. This file is never told where the fakes are,
+// so a mark can't give away more than the results do.
+import ./handful { Handful, Layout }
+import ./layouts { all_layouts, hides }
+
+pub data Drop { handful: Handful, rang_false: Bool }
+pub type Mark = unknown | good | fake
+
+pub type Evidence {
+  pub readonly coin_count: Size,
+  pub readonly fake_count: Size,
+  pub readonly drops: List<Drop>,
+  pub readonly possible: List<Layout>,
+}
+  // `possible` has every layout that fits the evidence, and no other.
+  claim every layout in @possible { fits(layout, @coin_count, @fake_count, @drops) }
+  claim every layout: Layout {
+    if fits(layout, @coin_count, @fake_count, @drops) { @possible.has(layout) }
+  }
+
+// A layout fits if it has the stated number of fakes, and each drop would have rung as it did.
+pub spec fn fits(layout: Layout, coin_count: Size, fake_count: Size, drops: [Drop]) -> Bool {
+  hides(layout, coin_count, fake_count)
+    and every drop in drops { drop.handful.rings_false(layout) == drop.rang_false }
+}
+
+pub spec fn Evidence.allows(self, layout: Layout) -> Bool {
+  fits(layout, @coin_count, @fake_count, @drops)
+}
+
+pub fn Evidence.new(coin_count: Size, fake_count: Size) -> Evidence {
+  Evidence { coin_count, fake_count, drops: [], possible: all_layouts(coin_count, fake_count) }
+}
+
+pub fn Evidence.add(edit self, drop: Drop) {
+  claim @drops == old @drops + [drop]
+
+  @drops.push(drop)
+  @possible.retain(layout => drop.handful.rings_false(layout) == drop.rang_false)
+}
+
+pub fn Evidence.could_be(self, coin: Size, is_fake: Bool) -> Bool {
+  require coin < @coin_count
+  claim result == any layout: Layout { @allows(layout) and layout[coin] == is_fake }
+
+  @possible.any(layout => layout[coin] == is_fake)
+}
+
+pub fn Evidence.mark(self, coin: Size) -> Mark {
+  require coin < @coin_count
+  claim if result == :good {
+    every layout: Layout {
+      if @allows(layout) { not layout[coin] }
+    }
+  }
+
+  claim if result == :fake {
+    every layout: Layout {
+      if @allows(layout) { layout[coin] }
+    }
+  }
+
+  // A coin is left unmarked only while it could still be either.
+  claim if result == :unknown {
+    any layout: Layout { @allows(layout) and layout[coin] }
+  }
+
+  claim if result == :unknown {
+    any layout: Layout { @allows(layout) and not layout[coin] }
+  }
+
+  if not @could_be(coin, true) { return :good }
+  if not @could_be(coin, false) { return :fake }
+  :unknown
+}
+
+pub fn Evidence.marks(self) -> List<Mark> {
+  claim result.size == @coin_count
+  claim every coin, mark in result { mark == @mark(coin) }
+
+  List.filled_by(@coin_count, coin => @mark(coin))
+}
