@@ -1,0 +1,53 @@
+// One purse of coins. No other file can see which are the fakes, except by dropping them.
+import random
+import ./evidence { Drop, Evidence, Mark }
+import ./handful { Handful, Layout }
+
+pub type Round { fakes: Layout, pub readonly evidence: Evidence }
+  // The stated number of fakes and every result so far are true.
+  claim @evidence.allows(@fakes)
+  // The fakes never change.
+  claim every method { @fakes == (old self).fakes }
+
+pub fn Round.new(fakes: Layout) -> Round {
+  claim result.fakes == fakes and result.evidence.drops.is_empty()
+
+  Round { fakes, evidence: Evidence(fakes.size, fakes.count(is_fake => is_fake)) }
+}
+
+pub fn Round.deal(coin_count: Size, fake_count: Size, seed: Int) -> Round {
+  var fakes = List.filled_by(coin_count, coin => coin < fake_count)
+  var rng = random.new(seed)
+  rng.shuffle(edit fakes)
+  Round(fakes)
+}
+
+pub fn Round.drop(edit self, handful: Handful) -> Drop {
+  claim result.handful == handful
+  claim result.rang_false == any coin in 0..@fakes.size { @fakes[coin] and handful.has(coin) }
+  claim @evidence.drops == old @evidence.drops + [result]
+
+  drop = Drop { handful, rang_false: handful.rings_false(@fakes) }
+  @evidence.add(drop)
+  drop
+}
+
+pub fn Round.marks(self) -> List<Mark> {
+  claim result.size == @fakes.size
+  claim every coin, mark in result { mark == @evidence.mark(coin) }
+
+  // No fake is ever passed as good, and no good coin is ever condemned.
+  claim every coin, mark in result {
+    if @fakes[coin] { mark != :good } else { mark != :fake }
+  }
+
+  @evidence.marks()
+}
+
+pub fn Round.is_solved(self) -> Bool {
+  claim result == every coin, is_fake in @fakes {
+    @evidence.mark(coin) == if is_fake { Mark.fake } else { Mark.good }
+  }
+
+  not @marks().has(:unknown)
+}
