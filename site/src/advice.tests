@@ -1,0 +1,23 @@
+import ./helpers { evidence_from, handful_from }
+
+test "odds count the layouts that would ring each way" {
+  // Of the 45 pairs among ten coins, 21 are among the other seven.
+  odds = odds_of(Evidence(10, 2), handful_from("xx.......x"))
+  expect odds == Odds { ringing_true: 21, ringing_false: 24 }
+  expect odds.percent_false() == 53
+}
+
+test "a chance is never rounded to a certainty" {
+  expect Odds { ringing_true: 1, ringing_false: 999 }.percent_false() == 99
+  expect Odds { ringing_true: 999, ringing_false: 1 }.percent_false() == 1
+  expect Odds { ringing_true: 0, ringing_false: 7 }.percent_false() == 100
+  expect Odds { ringing_true: 7, ringing_false: 0 }.percent_false() == 0
+}
+
+test "the most even cut halves the suspects, and wastes no coins" {
+  expect most_even_cut(evidence_from(1, ["oooo...."])) == handful_from("....xx..")
+}
+
+test "no cut is advised once the fakes are known" {
+  expect most_even_cut(evidence_from(1, ["..x....."])) is none
+}
