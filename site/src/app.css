@@ -1,0 +1,46 @@
+/* The machine is as large as it can be while the counter's front, with the button, stays in view. */
+main {
+  --front-height: 9rem;
+  --stage-width: clamp(17rem, (100svh - var(--front-height) - 0.5rem) * 600 / 780, 46vw);
+  display: grid;
+  grid-template:
+    ". header stage receipt ." auto
+    ". week   stage receipt ." 1fr
+    "front front front front front" var(--front-height)
+    / 1fr minmax(0, 18rem) var(--stage-width) minmax(0, 18rem) 1fr;
+  column-gap: 2.4vw;
+  min-height: 100svh;
+  overflow-x: clip;
+  color: var(--paper);
+  background:
+    radial-gradient(ellipse 55% 70% at 50% 32%, #ffd77226, transparent 70%, #0004),
+    repeating-linear-gradient(90deg, #ffffff07 0 26px, transparent 26px 52px),
+    var(--wall);
+}
+
+header { grid-area: header; padding-top: 1.5rem; z-index: 1 }
+h1 { margin: 0; font-size: 1.6rem; font-weight: 400; line-height: 1.05 }
+h1 em { display: block; font-size: 1.75em; font-weight: 700; color: var(--gold) }
+
+.stage { grid-area: stage; align-self: end; justify-self: center; width: var(--stage-width) }
+
+.front {
+  grid-area: front;
+  display: grid;
+  grid-template-rows: 1fr auto;
+  place-items: center;
+  padding: 0.25rem 1rem 1.25rem;
+  background: linear-gradient(#190c06, #2a160c 1.5rem);
+}
+
+@media (max-width: 56rem) {
+  main {
+    --front-height: 9.5rem;
+    --stage-width: min(100vw - 0.5rem, max(11rem, (100svh - var(--front-height) - 3.5rem) * 600 / 780));
+    grid-template: "header" "stage" "front" minmax(var(--front-height), auto) "receipt" "week" 1fr / minmax(0, 1fr);
+  }
+
+  header { display: flex; align-items: center; justify-content: space-between; padding: 0.375rem 0.75rem }
+  h1 { font-size: 1.15rem }
+  h1 em { display: inline; font-size: 1em }
+}

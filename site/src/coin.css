@@ -1,0 +1,25 @@
+.coin { --edge: #c9d1d6; --groove: #77838c; --figure: #27313a }
+.good { --edge: #e8b440; --groove: #9a6b16; --figure: #664208; --seal: var(--true-ink) }
+.fake { --edge: #e0523a; --groove: #7d1f13; --figure: #ffe9e2; --seal: var(--false-ink) }
+
+.edge { fill: var(--edge); stroke: #0007 }
+.milling { fill: none; stroke: var(--groove); stroke-width: 3.5; stroke-dasharray: 1 2 }
+.face { fill: url(#silver); stroke: var(--groove) }
+.good .face { fill: url(#gold) }
+.fake .face { fill: url(#lead) }
+.crack { fill: none; stroke: #120d10; stroke-width: 2 }
+text { fill: var(--figure); font-size: 27px; font-weight: 700; text-anchor: middle }
+
+.halo { fill: none; stroke: #fff; stroke-width: 3; opacity: 0 }
+.next .halo { opacity: 0.9 }
+
+.seal circle { fill: var(--seal); stroke: var(--paper); stroke-width: 1.5 }
+.seal path { fill: none; stroke: #fff; stroke-width: 2.5; stroke-linecap: round; stroke-linejoin: round }
+
+@media (prefers-reduced-motion: no-preference) {
+  .seal { animation: stamp 0.35s ease-out }
+}
+
+@keyframes stamp {
+  from { transform: scale(2.6); opacity: 0 }
+}

@@ -1,0 +1,8 @@
+.planks { stroke: #2a160c; stroke-opacity: 0.35; stroke-width: 1.5 }
+.lip { fill: #94592b }
+.shadow { fill: #0005 }
+.channel { fill: #081716 }
+.rail { fill: none; stroke: url(#brass); stroke-width: 12 }
+.rivet { fill: #5e3d0e }
+.leg { fill: none; stroke: #96691f; stroke-width: 7; stroke-linecap: round }
+.foot { fill: url(#brass) }
