@@ -5,3 +5,15 @@
   user-select: none;
   -webkit-user-select: none;
 }
+
+.sight { stroke: var(--false-glow); stroke-width: 2.5; stroke-dasharray: 5 5 }
+.beam { fill: var(--gold); opacity: 0; transition: opacity 0.15s }
+.open .beam { opacity: 0.14 }
+.hinge { fill: url(#brass); stroke: #5e3d0e }
+.door { fill: none; stroke: #c9502f; stroke-width: 12; transition: rotate 0.07s }
+.door.left { transform-origin: 260px 551px }
+.door.right { transform-origin: 340px 551px }
+.open .door.left { rotate: 140deg }
+.open .door.right { rotate: -140deg }
+
+.pan { fill: none; stroke: #c8963a; stroke-width: 6; stroke-linecap: round; stroke-linejoin: round }

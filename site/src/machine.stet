@@ -17,6 +17,7 @@ pub view Machine() {
     <scenery.Counter/>
     <scenery.Stand/>
     <Slate/>
+    <Trap/>
     <Coins/>
   </svg>
 }
@@ -26,8 +27,28 @@ view Coins() {
     <Coin
       number={index + 1}
       mark={mark}
-      pose={poses.on_track(index, shop.track)}
+      pose={poses.pose_of(index, shop.track, shop.speed)}
       is_next={index == shop.track.next_coin()}
     />
   }
+}
+
+// The trap's two doors, the line that a coin has to cross, and the pan that gathers the handful.
+view Trap() {
+  <g class="trap" class.open={shop.track.is_open()}>
+    <path class="beam" d="M 262 551 H 338 L 446 626 H 154 Z"/>
+    <path
+      class="sight"
+      d="M 300 {geometry.hub.y + geometry.slate_radius(shop.day.coin_count)} V 548"
+    />
+    <path class="door left" d="M 260 551 Q 280 554 299 554"/>
+    <path class="door right" d="M 340 551 Q 320 554 301 554"/>
+    <circle class="hinge" cx="260" cy="551" r="7"/>
+    <circle class="hinge" cx="340" cy="551" r="7"/>
+  </g>
+  <g class="pan">
+    <path d="M 124 604 H 138 Q 138 629 160 629 M 476 604 H 462 Q 462 629 440 629"/>
+    <path class="floor left" d="M 160 629 H 299"/>
+    <path class="floor right" d="M 440 629 H 301"/>
+  </g>
 }

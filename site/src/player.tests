@@ -1,5 +1,5 @@
 // What a player does and sees, for the page's tests.
-import test_tabs { BrowserTab, css }
+import test_tabs { BrowserTab, becomes_true, css }
 import ./geometry { Point }
 
 // A coin's transform begins "translate(X Y)".
@@ -14,3 +14,12 @@ pub fn numbers_in(text: Str) -> List<F64> {
 
 // This allows for the few frames by which a test may be early or late.
 pub fn is_near(point: Point, x: F64, y: F64) -> Bool { (point.x - x).hypot(point.y - y) < 12.0 }
+
+// Waits until this coin is the next to reach the trap.
+pub fn wait_for_coin(tab: BrowserTab, number: Int) {
+  expect becomes_true(30s, () => tab.texts(css(".coin.next")) == ["{number}"])
+}
+
+pub fn marked(tab: BrowserTab, mark: Str) -> List<Int> {
+  tab.texts(css(".machine .coin.{mark}")).filter_map(number => number.to_int())
+}

@@ -5,9 +5,61 @@ import ./track { Track }
 // `spin` is how far the coin's rim has turned, in degrees.
 pub data Pose { center: Point, radius: F64, spin: F64 = 0.0 }
 
-pub fn on_track(coin: Size, track: Track) -> Pose {
+const pan_width = 270.0
+const radius_in_pan = 23.0
+
+// A coin reaches the pan before the next one is caught, even at the top pace.
+const milliseconds_to_pan = 180.0
+
+pub fn pose_of(coin: Size, track: Track, speed: Size) -> Pose {
+  if track.caught() is some(handful) and handful.place_of(coin) is some(place) {
+    return dropping_to_pan(place, handful.size, track, speed)
+  }
+
+  on_track(coin, track)
+}
+
+fn on_track(coin: Size, track: Track) -> Pose {
   radius = geometry.coin_radius(track.coin_count)
   orbit = geometry.rail_radius - radius
   place = geometry.starting_place(coin, track.coin_count) - geometry.laps(track)
   Pose { center: geometry.on_wheel(place, orbit), radius, spin: place * 360.0 * orbit / radius }
 }
+
+fn dropping_to_pan(place: Size, size: Size, track: Track, speed: Size) -> Pose {
+  radius = geometry.coin_radius(track.coin_count)
+  at_trap = Pose { center: geometry.on_wheel(0.0, geometry.rail_radius - radius), radius }
+
+  // The row shuffles along to make room as its newest coin falls.
+  row_size = max(1.0, F64(size - 1) + fall_to_pan(size - 1, track, speed))
+  between(at_trap, in_pan(place, row_size), fall_to_pan(place, track, speed))
+}
+
+fn fall_to_pan(place: Size, track: Track, speed: Size) -> F64 {
+  rolled = track.rolled_since_catch(place) else panic("only an open trap has a catch")
+  min(1.0, F64(rolled) / F64(speed) / milliseconds_to_pan)
+}
+
+fn in_pan(place: Size, row_size: F64) -> Pose {
+  in_row(place, row_size, geometry.pan_floor - radius_in_pan, radius_in_pan, pan_width)
+}
+
+// The row is centered under the trap, and its coins overlap if they don't fit in `width`.
+fn in_row(place: Size, row_size: F64, y: F64, radius: F64, width: F64) -> Pose {
+  step = min(2.0 * radius + 3.0, width / row_size)
+  x = geometry.hub.x + step * (F64(place) - (row_size - 1.0) / 2.0)
+  Pose { center: Point { x, y }, radius }
+}
+
+fn between(from: Pose, to: Pose, part: F64) -> Pose {
+  Pose {
+    center: Point {
+      x: mix(from.center.x, to.center.x, part),
+      y: mix(from.center.y, to.center.y, part),
+    },
+    radius: mix(from.radius, to.radius, part),
+    spin: to.spin,
+  }
+}
+
+fn mix(from: F64, to: F64, part: F64) -> F64 { from + (to - from) * part }

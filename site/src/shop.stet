@@ -14,10 +14,21 @@ pub var track = Track(@day.coin_count)
 pub live marks = @round.marks()
 pub live drop_count = @round.evidence.drops.size
 pub live speed = @day.speed(@drop_count)
+pub live caught = @track.caught()
 
 fn deal(chosen: Day) -> Round {
   Round.deal(chosen.coin_count, chosen.fake_count, Random.below(1 << 48))
 }
+
+pub fn open_trap() { @track.open() }
+
+// Lets the handful fall. A trap that caught nothing costs no drop.
+pub fn close_trap() {
+  if @track.caught() is some(handful) { _ = @round.drop(handful) }
+  @track.close()
+}
+
+pub fn put_back() { @track.close() }
 
 task keep_rolling {
   var last_frame = (await Window.next_frame()).round()

@@ -1,0 +1,68 @@
+// The one button, and the keys that stand in for it.
+import ./shop
+
+type Holder = key(Text) | pointer(Int)
+
+// Only the key or the finger that opened the trap can close it.
+var holder: Holder? = none
+
+fn hold(by: Holder) {
+  if shop.track.is_open() { return }
+  @holder = by
+  shop.open_trap()
+}
+
+fn let_go(by: Holder) {
+  if @holder != by { return }
+  @holder = none
+  shop.close_trap()
+}
+
+// The player didn't choose this moment to let go, so it costs no drop.
+fn interrupt() {
+  @holder = none
+  shop.put_back()
+}
+
+// A key that's let go in another window is never reported.
+task notice_leaving {
+  loop {
+    await Window.wait_for(["blur", "visibilitychange"])
+    interrupt()
+  }
+}
+
+pub fn hold_key(event: KeyEvent) {
+  event.prevent_default()
+  if not event.repeat { hold(:key(event.key)) }
+}
+
+pub fn let_go_of_key(event: KeyEvent) {
+  // Otherwise Space would also press whichever button has the focus.
+  if @holder == Holder.key(event.key) { event.prevent_default() }
+  let_go(:key(event.key))
+}
+
+pub view TrapButton() {
+  <button
+    id="trap"
+    class="plain"
+    class.held={shop.track.is_open()}
+    on.pointerdown={if event.button == 0 { hold(:pointer(event.id)) }}
+    // With this handler, the button hears of a pointer that's let go outside it.
+    on.pointermove={}
+    on.pointerup={let_go(:pointer(event.id))}
+    on.pointercancel={if @holder == Holder.pointer(event.id) { interrupt() }}
+    on.contextmenu={event.prevent_default()}
+    on.keydown.enter={hold_key(event)}
+  >
+    if shop.caught is some(handful) {
+      "Let go to drop {handful.size.with_noun("coin", "coins")}"
+    } else if shop.track.is_open() {
+      "Keep holding…"
+    } else {
+      "Hold to open the trap"
+      <kbd aria-hidden="true">"Space"</kbd>
+    }
+  </button>
+}

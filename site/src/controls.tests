@@ -1,0 +1,86 @@
+import test_tabs { BrowserTab, css, open_tab, wait }
+import ./player { center_of_coin, is_near, marked, wait_for_coin }
+
+with test_tabs
+
+fn is_open(tab: BrowserTab) -> Bool { tab.count(css(".trap.open")) == 1 }
+
+// With one fake, dropping coins 1 to 3 clears either them or all the others.
+fn has_dropped_three(tab: BrowserTab) -> Bool { marked(tab, "good") is [1, 2, 3] | [4, 5, 6, 7, 8] }
+
+test "holding Space gathers coins in the pan, and letting go drops them" {
+  tab = open_tab("/")
+  tab.key_down("space")
+  expect is_open(tab) and tab.is_visible("Keep holding…")
+  wait_for_coin(tab, 4)
+  tab.key_repeat("space")
+  wait(300ms)
+  expect tab.is_visible("Let go to drop 3 coins") and marked(tab, "unknown").size == 8
+  expect is_near(center_of_coin(tab, 1), 251.0, 603.0)
+    and is_near(center_of_coin(tab, 3), 349.0, 603.0)
+  tab.key_up("space")
+  wait(500ms)
+  expect not is_open(tab) and has_dropped_three(tab)
+}
+
+test "Enter holds the button when it has the focus" {
+  tab = open_tab("/")
+  tab.focus(css("#trap"))
+  tab.key_down("enter")
+  wait_for_coin(tab, 4)
+  tab.key_up("enter")
+  wait(500ms)
+  expect has_dropped_three(tab)
+}
+
+test "a pointer that slides off the button still drops the coins when it's let go" {
+  tab = open_tab("/")
+  tab.hover(css("#trap"))
+  tab.pointer_down()
+  wait_for_coin(tab, 4)
+  tab.point_at(css(".machine"), 300.0, 300.0)
+  expect is_open(tab)
+  tab.pointer_up()
+  wait(500ms)
+  expect has_dropped_three(tab)
+}
+
+test "a press that catches no coin drops nothing" {
+  tab = open_tab("/")
+  tab.press("space")
+  wait(2s)
+  expect not is_open(tab) and marked(tab, "unknown").size == 8
+}
+
+test "a click doesn't close a trap that a key is holding open" {
+  tab = open_tab("/")
+  tab.key_down("space")
+  wait_for_coin(tab, 2)
+  tab.click(css("#trap"))
+  wait_for_coin(tab, 4)
+  tab.key_up("space")
+  wait(500ms)
+  expect has_dropped_three(tab)
+}
+
+test "leaving the tab in the middle of a cut puts the coins back" {
+  tab = open_tab("/")
+  tab.key_down("space")
+  wait_for_coin(tab, 4)
+  tab.hide()
+  tab.show()
+  expect not is_open(tab)
+  tab.key_up("space")
+  wait(500ms)
+  expect marked(tab, "unknown").size == 8
+}
+
+test "a touch that's interrupted puts the coins back" {
+  tab = open_tab("/")
+  tab.finger_down(css("#trap"), 100.0, 20.0)
+  wait(1s)
+  expect tab.is_visible("Let go to drop 1 coin")
+  tab.cancel_touch()
+  wait(500ms)
+  expect not is_open(tab) and marked(tab, "unknown").size == 8
+}
