@@ -1,5 +1,5 @@
 import test_tabs { css, open_tab, wait }
-import ./player { center_of_coin, is_near }
+import ./player { center_of_coin, cut, is_near, marked, wait_for_coin }
 
 with test_tabs
 
@@ -13,4 +13,36 @@ test "Monday's eight coins roll toward the trap in order" {
   expect tab.texts(css(".coin.next")) == ["4"]
   expect is_near(center_of_coin(tab, 3), 300.0, 511.0)
   expect is_near(center_of_coin(tab, 5), 525.0, 286.0)
+}
+
+test "a handful lands on the counter together, and its coins go back to their places, marked" {
+  tab = open_tab("/")
+  rang_false = cut(tab, 8, 3)
+  wait(700ms)
+  for place, number in [8, 1, 2] {
+    expect is_near(center_of_coin(tab, number), 243.0 + 57.0 * F64(place), 694.0)
+  }
+
+  wait_for_coin(tab, 1)
+  expect is_near(center_of_coin(tab, 8), 300.0, 511.0)
+  expect is_near(center_of_coin(tab, 2), 525.0, 286.0)
+  cleared: List<Int> = if rang_false { [3, 4, 5, 6, 7] } else { [1, 2, 8] }
+  expect marked(tab, "good") == cleared and marked(tab, "fake").is_empty()
+}
+
+test "one half of the purse rings false and the other true, however often they're dropped" {
+  tab = open_tab("/")
+  first_half = cut(tab, 1, 4)
+  expect cut(tab, 5, 4) != first_half
+  expect cut(tab, 1, 4) == first_half
+}
+
+test "the track is faster after each drop" {
+  tab = open_tab("/")
+  for _ in 0..3 { _ = cut(tab, 1, 2) }
+  wait_for_coin(tab, 1)
+
+  // In four seconds, six coins pass at 1.62 a second, where four did at first.
+  wait(4s)
+  expect tab.texts(css(".coin.next")) == ["7"]
 }

@@ -84,3 +84,14 @@ test "a touch that's interrupted puts the coins back" {
   wait(500ms)
   expect not is_open(tab) and marked(tab, "unknown").size == 8
 }
+
+test "pressing again while a handful is falling lands it, and starts the next cut" {
+  tab = open_tab("/")
+  tab.key_down("space")
+  wait_for_coin(tab, 4)
+  tab.key_up("space")
+  tab.key_down("space")
+  expect is_open(tab) and has_dropped_three(tab)
+  wait_for_coin(tab, 6)
+  expect tab.is_visible("Let go to drop 2 coins")
+}

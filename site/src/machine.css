@@ -17,3 +17,7 @@
 .open .door.right { rotate: -140deg }
 
 .pan { fill: none; stroke: #c8963a; stroke-width: 6; stroke-linecap: round; stroke-linejoin: round }
+.floor { transition: scale 0.1s }
+.floor.left { transform-origin: 160px 629px }
+.floor.right { transform-origin: 440px 629px }
+.tipped .floor { scale: 0.02 1 }

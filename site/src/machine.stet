@@ -1,4 +1,5 @@
 // The picture of the whole machine.
+import ./ripple { Ripple }
 import ./coin { Coin, Metals }
 import ./geometry
 import ./poses
@@ -15,6 +16,9 @@ pub view Machine() {
   >
     <defs><Metals/></defs>
     <scenery.Counter/>
+    if shop.last_drop is some(drop) {
+      <Ripple key={shop.drop_count} rang_false={drop.rang_false} is_fresh={shop.is_ringing}/>
+    }
     <scenery.Stand/>
     <Slate/>
     <Trap/>
@@ -27,7 +31,7 @@ view Coins() {
     <Coin
       number={index + 1}
       mark={mark}
-      pose={poses.pose_of(index, shop.track, shop.speed)}
+      pose={poses.pose_of(index, shop.track, shop.speed, shop.in_flight)}
       is_next={index == shop.track.next_coin()}
     />
   }
@@ -46,7 +50,7 @@ view Trap() {
     <circle class="hinge" cx="260" cy="551" r="7"/>
     <circle class="hinge" cx="340" cy="551" r="7"/>
   </g>
-  <g class="pan">
+  <g class="pan" class.tipped={shop.in_flight is not none and not shop.track.is_open()}>
     <path d="M 124 604 H 138 Q 138 629 160 629 M 476 604 H 462 Q 462 629 440 629"/>
     <path class="floor left" d="M 160 629 H 299"/>
     <path class="floor right" d="M 440 629 H 301"/>

@@ -1,5 +1,5 @@
 // What a player does and sees, for the page's tests.
-import test_tabs { BrowserTab, becomes_true, css }
+import test_tabs { BrowserTab, becomes_true, css, wait }
 import ./geometry { Point }
 
 // A coin's transform begins "translate(X Y)".
@@ -22,4 +22,17 @@ pub fn wait_for_coin(tab: BrowserTab, number: Int) {
 
 pub fn marked(tab: BrowserTab, mark: Str) -> List<Int> {
   tab.texts(css(".machine .coin.{mark}")).filter_map(number => number.to_int())
+}
+
+// Drops `size` coins, starting with the one numbered `first`, and says whether they rang false.
+pub fn cut(tab: BrowserTab, first: Int, size: Int) -> Bool {
+  wait_for_coin(tab, first)
+  tab.key_down("space")
+  label = "Let go to drop {size.with_noun("coin", "coins")}"
+  expect becomes_true(30s, () => tab.texts(css("#trap")) == [label])
+  tab.key_up("space")
+  wait(400ms)
+  rang_false = tab.count(css(".ripple .jagged")) > 0
+  expect rang_false == (tab.count(css(".ripple .clean")) == 0)
+  rang_false
 }

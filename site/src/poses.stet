@@ -1,4 +1,6 @@
 // Where each coin is drawn.
+import math { pi }
+import ./flight { Flight, ends_at, lands_at, leaves_at }
 import ./geometry { Point }
 import ./track { Track }
 
@@ -7,16 +9,20 @@ pub data Pose { center: Point, radius: F64, spin: F64 = 0.0 }
 
 const pan_width = 270.0
 const radius_in_pan = 23.0
+const counter_width = 400.0
+const radius_on_counter = 27.0
 
 // A coin reaches the pan before the next one is caught, even at the top pace.
 const milliseconds_to_pan = 180.0
 
-pub fn pose_of(coin: Size, track: Track, speed: Size) -> Pose {
+pub fn pose_of(coin: Size, track: Track, speed: Size, in_flight: Flight?) -> Pose {
   if track.caught() is some(handful) and handful.place_of(coin) is some(place) {
     return dropping_to_pan(place, handful.size, track, speed)
   }
 
-  on_track(coin, track)
+  home = on_track(coin, track)
+  current = in_flight else return home
+  flying(current.handful.place_of(coin) else return home, current, home)
 }
 
 fn on_track(coin: Size, track: Track) -> Pose {
@@ -39,6 +45,31 @@ fn fall_to_pan(place: Size, track: Track, speed: Size) -> F64 {
   rolled = track.rolled_since_catch(place) else panic("only an open trap has a catch")
   min(1.0, F64(rolled) / F64(speed) / milliseconds_to_pan)
 }
+
+fn flying(place: Size, current: Flight, home: Pose) -> Pose {
+  row_size = F64(current.handful.size)
+  var landed =
+    in_row(place, row_size, geometry.counter_level - 18.0, radius_on_counter, counter_width)
+  if current.age < lands_at {
+    part = progress(current.age, 0, lands_at)
+    return between(in_pan(place, row_size), landed, part * part)
+  }
+
+  if current.age < leaves_at {
+    landed.center.y -= bounce(place, progress(current.age, lands_at, leaves_at))
+    return landed
+  }
+
+  between(landed, home, (1.0 - (pi * progress(current.age, leaves_at, ends_at)).cos()) / 2.0)
+}
+
+// Neighbors bounce at different rates, so that a handful clatters.
+fn bounce(place: Size, part: F64) -> F64 {
+  bounces = F64(5 + place * 2 % 3)
+  24.0 * (pi * bounces * part).sin().abs() * (1.0 - part).pow(4.0)
+}
+
+fn progress(age: Size, from: Size, to: Size) -> F64 { F64(age - from) / F64(to - from) }
 
 fn in_pan(place: Size, row_size: F64) -> Pose {
   in_row(place, row_size, geometry.pan_floor - radius_in_pan, radius_in_pan, pan_width)

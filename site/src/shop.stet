@@ -1,4 +1,7 @@
 // The state of the game, and everything that changes it.
+import ./evidence { Drop }
+import ./handful { Handful }
+import ./flight { Flight }
 import ./days { Day }
 import ./round { Round }
 import ./track { Track }
@@ -10,21 +13,28 @@ const longest_frame = 100
 pub var day = Day.monday
 pub var round = deal(@day)
 pub var track = Track(@day.coin_count)
+pub var in_flight: Flight? = none
 
 pub live marks = @round.marks()
 pub live drop_count = @round.evidence.drops.size
+pub live last_drop: Drop? = @round.evidence.drops.last()
 pub live speed = @day.speed(@drop_count)
 pub live caught = @track.caught()
+pub live is_ringing = @in_flight is some(current) and current.age >= flight.lands_at
 
 fn deal(chosen: Day) -> Round {
   Round.deal(chosen.coin_count, chosen.fake_count, Random.below(1 << 48))
 }
 
-pub fn open_trap() { @track.open() }
+// Coins that are still on the counter hurry back, so that the player never has to wait for them.
+pub fn open_trap() {
+  fly_until(flight.leaves_at)
+  @track.open()
+}
 
 // Lets the handful fall. A trap that caught nothing costs no drop.
 pub fn close_trap() {
-  if @track.caught() is some(handful) { _ = @round.drop(handful) }
+  if @track.caught() is some(handful) { @in_flight = Flight { handful } }
   @track.close()
 }
 
@@ -39,4 +49,16 @@ task keep_rolling {
   }
 }
 
-fn advance(milliseconds: Size) { @track.roll(milliseconds * @speed) }
+fn advance(milliseconds: Size) {
+  @track.roll(milliseconds * @speed)
+  if @in_flight is some(current) { fly_until(current.age + milliseconds) }
+}
+
+fn fly_until(age: Size) {
+  current = @in_flight else return
+  if age <= current.age { return }
+  @in_flight = if age < flight.ends_at { Flight { ..current, age } } else { none }
+  if current.age < flight.lands_at <= age { land(current.handful) }
+}
+
+fn land(handful: Handful) { _ = @round.drop(handful) }
