@@ -33,6 +33,12 @@ h1 em { display: block; font-size: 1.75em; font-weight: 700; color: var(--gold) 
   background: linear-gradient(#190c06, #2a160c 1.5rem);
 }
 
+.news { margin: 0; font-size: 1.15rem; line-height: 1.25; text-align: center }
+.news .true { color: var(--true-glow) }
+.news .false { color: var(--false-glow) }
+
+.till { grid-area: receipt; align-self: start; z-index: 1 }
+
 @media (max-width: 56rem) {
   main {
     --front-height: 9.5rem;
@@ -43,4 +49,6 @@ h1 em { display: block; font-size: 1.75em; font-weight: 700; color: var(--gold) 
   header { display: flex; align-items: center; justify-content: space-between; padding: 0.375rem 0.75rem }
   h1 { font-size: 1.15rem }
   h1 em { display: inline; font-size: 1em }
+  .news { font-size: 1rem }
+  .till { justify-self: center; width: min(100% - 2rem, 22rem) }
 }

@@ -1,3 +1,6 @@
+import ./receipt { Receipt }
+import ./shop
+import ./words
 import ./controls { TrapButton }
 import ./machine { Machine }
 
@@ -11,6 +14,21 @@ view Page() {
       <h1>"The Coin That " <em>"Rings False"</em></h1>
     </header>
     <div class="stage"><Machine/></div>
-    <div class="front"><TrapButton/></div>
+    <div class="front"><News/><TrapButton/></div>
+    <Receipt class="till"/>
   </main>
+}
+
+view News() {
+  <p class="news" role="status">
+    if shop.last_drop is some(drop) {
+      <strong class={if drop.rang_false { "false" } else { "true" }}>
+        {words.result_of(drop)}
+      </strong>
+      " {shop.lesson}"
+    } else {
+      <strong>{words.briefing(shop.day.coin_count, shop.day.fake_count)}</strong>
+      " Hold to gather a handful, and let go to hear it ring."
+    }
+  </p>
 }

@@ -1,5 +1,5 @@
 import test_tabs { css, open_tab, wait }
-import ./player { center_of_coin, cut, is_near, marked, wait_for_coin }
+import ./player { center_of_coin, cut, is_near, marked, open_shop, wait_for_coin }
 
 with test_tabs
 
@@ -16,13 +16,15 @@ test "Monday's eight coins roll toward the trap in order" {
 }
 
 test "a handful lands on the counter together, and its coins go back to their places, marked" {
-  tab = open_tab("/")
+  tab = open_shop()
   rang_false = cut(tab, 8, 3)
   wait(700ms)
   for place, number in [8, 1, 2] {
     expect is_near(center_of_coin(tab, number), 243.0 + 57.0 * F64(place), 694.0)
   }
 
+  wait_for_coin(tab, 8)
+  tab.set_frame_rate(60)
   wait_for_coin(tab, 1)
   expect is_near(center_of_coin(tab, 8), 300.0, 511.0)
   expect is_near(center_of_coin(tab, 2), 525.0, 286.0)
@@ -31,14 +33,14 @@ test "a handful lands on the counter together, and its coins go back to their pl
 }
 
 test "one half of the purse rings false and the other true, however often they're dropped" {
-  tab = open_tab("/")
+  tab = open_shop()
   first_half = cut(tab, 1, 4)
   expect cut(tab, 5, 4) != first_half
   expect cut(tab, 1, 4) == first_half
 }
 
 test "the track is faster after each drop" {
-  tab = open_tab("/")
+  tab = open_shop()
   for _ in 0..3 { _ = cut(tab, 1, 2) }
   wait_for_coin(tab, 1)
 

@@ -80,3 +80,7 @@ pub fn Evidence.marks(self) -> List<Mark> {
 
   List.filled_by(@coin_count, coin => @mark(coin))
 }
+
+pub fn Evidence.coins_marked(self, wanted: Mark) -> List<Size> {
+  List.filled_by(@coin_count, coin => Size(coin)).filter(coin => @mark(coin) == wanted)
+}

@@ -21,3 +21,6 @@
 .floor.left { transform-origin: 160px 629px }
 .floor.right { transform-origin: 440px 629px }
 .tipped .floor { scale: 0.02 1 }
+
+.tally { fill: var(--faded); font-size: 21px; text-anchor: middle }
+.figure { fill: var(--paper); font-size: 46px; font-weight: 700 }

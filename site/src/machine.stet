@@ -20,10 +20,23 @@ pub view Machine() {
       <Ripple key={shop.drop_count} rang_false={drop.rang_false} is_fresh={shop.is_ringing}/>
     }
     <scenery.Stand/>
+    <Tally x={50} figure="{shop.exposed_count}/{shop.day.fake_count}" label="exposed"/>
+    <Tally
+      x={550}
+      figure="{shop.drop_count}"
+      label={if shop.drop_count == 1 { "drop" } else { "drops" }}
+    />
     <Slate/>
     <Trap/>
     <Coins/>
   </svg>
+}
+
+view Tally(x: Int, figure: Str, label: Str) {
+  <g class="tally">
+    <text class="figure" x={x} y="58">{figure}</text>
+    <text x={x} y="82">{label}</text>
+  </g>
 }
 
 view Coins() {

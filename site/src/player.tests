@@ -1,6 +1,13 @@
 // What a player does and sees, for the page's tests.
-import test_tabs { BrowserTab, becomes_true, css, wait }
+import test_tabs { BrowserTab, becomes_true, css, open_tab, wait }
 import ./geometry { Point }
+
+// The game plays the same with fewer frames, and is much quicker to test.
+pub fn open_shop() -> BrowserTab {
+  tab = open_tab("/")
+  tab.set_frame_rate(12)
+  tab
+}
 
 // A coin's transform begins "translate(X Y)".
 pub fn center_of_coin(tab: BrowserTab, number: Int) -> Point {
@@ -24,12 +31,26 @@ pub fn marked(tab: BrowserTab, mark: Str) -> List<Int> {
   tab.texts(css(".machine .coin.{mark}")).filter_map(number => number.to_int())
 }
 
+// Looking at every frame makes a long game slow to test. This looks often enough to see each coin
+// at the top pace.
+fn glance_until(tab: BrowserTab, selector: Str, text: Str) {
+  for _ in 0..200 {
+    if tab.texts(css(selector)) == [text] { return }
+    wait(160ms)
+  }
+
+  panic("{selector} never read {text}")
+}
+
+pub fn gather(tab: BrowserTab, first: Int, size: Int) {
+  glance_until(tab, ".coin.next", "{first}")
+  tab.key_down("space")
+  glance_until(tab, "#trap", "Let go to drop {size.with_noun("coin", "coins")}")
+}
+
 // Drops `size` coins, starting with the one numbered `first`, and says whether they rang false.
 pub fn cut(tab: BrowserTab, first: Int, size: Int) -> Bool {
-  wait_for_coin(tab, first)
-  tab.key_down("space")
-  label = "Let go to drop {size.with_noun("coin", "coins")}"
-  expect becomes_true(30s, () => tab.texts(css("#trap")) == [label])
+  gather(tab, first, size)
   tab.key_up("space")
   wait(400ms)
   rang_false = tab.count(css(".ripple .jagged")) > 0

@@ -1,4 +1,5 @@
 // The state of the game, and everything that changes it.
+import ./words
 import ./evidence { Drop }
 import ./handful { Handful }
 import ./flight { Flight }
@@ -15,9 +16,15 @@ pub var round = deal(@day)
 pub var track = Track(@day.coin_count)
 pub var in_flight: Flight? = none
 
+// What the latest drop proved.
+pub var lesson = ""
+
 pub live marks = @round.marks()
+pub live cleared_count = @marks.count(mark => mark == :good)
+pub live exposed_count = @marks.count(mark => mark == :fake)
 pub live drop_count = @round.evidence.drops.size
 pub live last_drop: Drop? = @round.evidence.drops.last()
+pub live pace = @day.pace(@drop_count)
 pub live speed = @day.speed(@drop_count)
 pub live caught = @track.caught()
 pub live is_ringing = @in_flight is some(current) and current.age >= flight.lands_at
@@ -61,4 +68,8 @@ fn fly_until(age: Size) {
   if current.age < flight.lands_at <= age { land(current.handful) }
 }
 
-fn land(handful: Handful) { _ = @round.drop(handful) }
+fn land(handful: Handful) {
+  before = copy @round.evidence
+  _ = @round.drop(handful)
+  @lesson = words.lesson(before, @round.evidence)
+}

@@ -1,0 +1,38 @@
+.receipt {
+  padding: 1.25rem 1.1rem 1.6rem;
+  color: var(--ink);
+  background: linear-gradient(#d8c9a6, var(--paper) 1.5rem);
+  /* The lower edge is torn. */
+  mask: conic-gradient(from -45deg at bottom, #000 90deg, transparent 0) 50% / 14px 100%;
+}
+
+h2 { margin: 0 0 0.75rem; font-size: 1.2rem; text-align: center }
+svg { display: block; width: 100% }
+
+.heading text { fill: var(--ink); font-size: 10.5px; text-anchor: middle }
+.unknown { fill: #fff; stroke: #77838c }
+.good { fill: #e8b440; stroke: #9a6b16 }
+.fake { fill: #2f282e; stroke: var(--false-ink); stroke-width: 1.5 }
+
+.none-yet { margin: 0.75rem 0 0; font-size: 0.9rem; font-style: italic; text-align: center }
+
+ol {
+  max-height: 38svh;
+  margin: 0 0 0.75rem;
+  padding: 0;
+  overflow-y: auto;
+  list-style: none;
+  /* A scrollbar would push the strips out of line with the coins above them. */
+  scrollbar-width: none;
+}
+
+li { margin: 0 }
+path { fill: none; stroke-linecap: round; vector-effect: non-scaling-stroke }
+.left-out { stroke: #33261a44; stroke-width: 1.5 }
+.jagged { stroke: var(--false-ink); stroke-width: 2 }
+.clean { stroke: var(--true-ink); stroke-width: 4 }
+
+dl { display: block; margin: 0; padding-top: 0.75rem; border-top: 1px dashed #33261a88; font-size: 0.95rem }
+dl div { display: flex; justify-content: space-between }
+dt { color: inherit; font-size: inherit; font-weight: 400 }
+dd { margin: 0; font-weight: 700 }

@@ -1,0 +1,33 @@
+import test_tabs { css, role }
+import ./player { cut, open_shop }
+
+with test_tabs
+
+test "the receipt starts empty, and the page states the number of fakes" {
+  tab = open_shop()
+  expect tab.has_text(css(".news"), "One of these 8 coins is a fake.")
+  expect tab.is_visible("None yet. Each handful is noted here.")
+  expect tab.texts(css(".receipt dd")) == ["0 of 7", "0 of 1", "8", "1.2"]
+  expect tab.texts(css(".tally .figure")) == ["0/1", "0"]
+}
+
+test "a drop is reported, counted, and drawn across its own coins" {
+  (first, size) = each((7, 3), (2, 5))
+  tab = open_shop()
+  rang_false = cut(tab, first, size)
+  (ring, shape) = if rang_false { ("false", "jagged") } else { ("true", "clean") }
+  (dropped, others) = if first == 7 { ("7, 8 and 1", "2–6") } else { ("2–6", "1, 7 and 8") }
+  sentence = "A {ring} ring from coins {dropped}."
+  expect tab.texts(css(".news strong")) == [sentence] and tab.is_visible(role(:img, sentence))
+  expect tab.has_text(css(".news"), "That clears coins {others}.") == rang_false
+
+  for number in 1..=8 {
+    expected = if (2 <= number <= 6) == (first == 2) { shape } else { "left-out" }
+    expect tab.count(css(".receipt li g:nth-child({number}) .{expected}")) == 1
+  }
+
+  suspects = if rang_false { size } else { 8 - size }
+  expect tab.texts(css(".receipt dd")) == ["{8 - suspects} of 7", "0 of 1", "{suspects}", "1.3"]
+  expect tab.count(css(".heading .unknown")) == suspects
+  expect tab.texts(css(".tally .figure")) == ["0/1", "1"]
+}

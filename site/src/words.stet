@@ -1,0 +1,60 @@
+// Puts coins and results into sentences.
+import ./evidence { Drop, Evidence, Mark }
+
+// A list with more parts than this is given as a count, to keep a report to a line or two.
+const most_parts_listed = 4
+
+// Numbers the coins from 1, and shortens each run of three or more, as in "1–4", "7", "8".
+fn parts_of(coins: [Size]) -> List<Text> {
+  var parts = List<Text>(), start: Size = 0
+  for at, coin in coins {
+    if coins.get(at + 1) == coin + 1 { continue }
+    run = coins[start..at + 1]
+    if run.size >= 3 {
+      parts.push("{run[0] + 1}–{coin + 1}")
+    } else {
+      parts.append(run.map(one => "{one + 1}"))
+    }
+
+    start = at + 1
+  }
+
+  parts
+}
+
+pub fn name_coins(coins: [Size]) -> Text {
+  require not coins.is_empty()
+
+  var parts = parts_of(coins)
+  if parts.size > most_parts_listed { return "{coins.size} coins" }
+  noun = if coins.size == 1 { "coin" } else { "coins" }
+  last = parts.remove(parts.size - 1)
+  if parts.is_empty() { "{noun} {last}" } else { "{noun} {parts.join(", ")} and {last}" }
+}
+
+pub fn result_of(drop: Drop) -> Text {
+  "A {if drop.rang_false { "false" } else { "true" }} ring from {name_coins(drop.handful.coins())}."
+}
+
+// What a drop proved, given the evidence before it and after it.
+pub fn lesson(before: Evidence, after: Evidence) -> Text {
+  if after.possible.size == before.possible.size { return "That was certain already." }
+  exposed = newly_marked(before, after, :fake)
+  cleared = newly_marked(before, after, :good)
+  match (exposed.is_empty(), cleared.is_empty()) {
+    (true, true) => "At least one of them is a fake."
+    (true, false) => "That clears {name_coins(cleared)}."
+    (false, true) => "That exposes {name_coins(exposed)}!"
+    (false, false) => "That clears {name_coins(cleared)}, and exposes {name_coins(exposed)}!"
+  }
+}
+
+fn newly_marked(before: Evidence, after: Evidence, mark: Mark) -> List<Size> {
+  already = before.coins_marked(mark)
+  after.coins_marked(mark).filter(coin => not already.has(coin))
+}
+
+pub fn briefing(coin_count: Size, fake_count: Size) -> Text {
+  if fake_count == 1 { return "One of these {coin_count} coins is a fake." }
+  "Exactly {fake_count} of these {coin_count} coins are fakes."
+}
