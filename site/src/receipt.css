@@ -16,16 +16,18 @@ svg { display: block; width: 100% }
 
 .none-yet { margin: 0.75rem 0 0; font-size: 0.9rem; font-style: italic; text-align: center }
 
-ol {
+/* A reversed column stays scrolled to its end, where the newest drop is. */
+.roll {
+  display: flex;
+  flex-direction: column-reverse;
   max-height: 38svh;
-  margin: 0 0 0.75rem;
-  padding: 0;
+  margin-bottom: 0.75rem;
   overflow-y: auto;
-  list-style: none;
   /* A scrollbar would push the strips out of line with the coins above them. */
   scrollbar-width: none;
 }
 
+ol { margin: 0; padding: 0; list-style: none }
 li { margin: 0 }
 path { fill: none; stroke-linecap: round; vector-effect: non-scaling-stroke }
 .left-out { stroke: #33261a44; stroke-width: 1.5 }

@@ -19,9 +19,11 @@ pub view Receipt(...section) {
     if shop.drop_count == 0 {
       <p class="none-yet">"None yet. Each handful is noted here."</p>
     }
-    <ol follow={shop.drop_count}>
-      for index, drop in shop.round.evidence.drops key index { <li><Strip drop={drop}/></li> }
-    </ol>
+    <div class="roll">
+      <ol>
+        for index, drop in shop.round.evidence.drops key index { <li><Strip drop={drop}/></li> }
+      </ol>
+    </div>
     <dl>
       <div>
         <dt>"Coins cleared"</dt>
