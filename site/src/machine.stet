@@ -1,4 +1,5 @@
 // The picture of the whole machine.
+import ./dial { Dial }
 import ./ripple { Ripple }
 import ./coin { Coin, Metals }
 import ./geometry
@@ -27,6 +28,7 @@ pub view Machine() {
       label={if shop.drop_count == 1 { "drop" } else { "drops" }}
     />
     <Slate/>
+    <Dial/>
     <Trap/>
     <Coins/>
   </svg>

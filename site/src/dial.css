@@ -1,0 +1,10 @@
+.enamel { fill: var(--paper); stroke: url(#brass); stroke-width: 8 }
+.scale { fill: none; stroke-width: 4; stroke-linecap: round; stroke-linejoin: round }
+.true { stroke: var(--true-ink) }
+.even { stroke: var(--brass); stroke-width: 18; stroke-linecap: butt }
+.false { stroke: var(--false-ink) }
+.needle { fill: var(--ink); transition: rotate 0.1s ease-out }
+.pivot { fill: url(#brass); stroke: var(--ink); stroke-width: 2 }
+
+text { fill: var(--ink); font-size: 20px; text-anchor: middle }
+.reading { font-size: 30px; font-weight: 700 }

@@ -1,0 +1,43 @@
+// The dial at the hub, which gives the odds of the handful in the pan.
+import ./advice { odds_of }
+import ./geometry { hub }
+import ./shop
+
+// The needle swings this many degrees to each side.
+const swing = 80
+
+table appraisal(percent: Int) -> Str {
+  0       => "sure to ring true"
+  1..=39  => "likely true"
+  40..=60 => "an even cut!"
+  61..=99 => "likely false"
+  else    => "sure to ring false"
+}
+
+pub view Dial() {
+  <g class="dial" transform="translate({hub.text()})">
+    <circle class="enamel" r="113"/>
+    <Gauge/>
+  </g>
+}
+
+view Gauge() {
+  live chance = shop.caught.map(handful => odds_of(shop.round.evidence, handful).percent_false())
+
+  <path class="scale true" d="M -84.7 -14.9 A 86 86 0 0 1 -28 -81.3"/>
+  <path class="scale even" d="M -23.7 -82.7 A 86 86 0 0 1 23.7 -82.7"/>
+  <path class="scale false" d="M 28 -81 L 42 -81 45 -67 60 -68 61 -53 76 -51 73 -35 86 -30 85 -15"/>
+  <path
+    class="needle"
+    d="M -5 0 L 0 -88 L 5 0 Z"
+    style.rotate="{((@chance else 0) - 50) * swing / 50}deg"
+  />
+  <circle class="pivot" r="9"/>
+  if @chance is some(percent) {
+    <text class="reading" y="44">"{percent}% false"</text>
+    <text y="69">{appraisal(percent)}</text>
+  } else {
+    <text class="reading" y="44">{shop.day.title}</text>
+    <text y="69">"{shop.day.fake_count.with_noun("fake", "fakes")} · par {shop.day.par}"</text>
+  }
+}
