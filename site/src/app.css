@@ -37,6 +37,7 @@ h1 em { display: block; font-size: 1.75em; font-weight: 700; color: var(--gold) 
 .news .true { color: var(--true-glow) }
 .news .false { color: var(--false-glow) }
 
+.week { grid-area: week; margin: 1rem 0 0 -0.9rem; z-index: 1 }
 .till { grid-area: receipt; align-self: start; z-index: 1 }
 
 @media (max-width: 56rem) {
@@ -50,5 +51,6 @@ h1 em { display: block; font-size: 1.75em; font-weight: 700; color: var(--gold) 
   h1 { font-size: 1.15rem }
   h1 em { display: inline; font-size: 1em }
   .news { font-size: 1rem }
-  .till { justify-self: center; width: min(100% - 2rem, 22rem) }
+  .till, .week { justify-self: center; width: min(100% - 2rem, 22rem) }
+  .week { margin: 1.5rem 0 }
 }

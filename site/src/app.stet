@@ -1,3 +1,5 @@
+import widgets/dialog
+import ./week { NextSteps, Week }
 import ./receipt { Receipt }
 import ./shop
 import ./words
@@ -6,22 +8,31 @@ import ./machine { Machine }
 
 view Page() {
   <main
+    id="shop"
     class="dark"
-    on.keydown.space={controls.hold_key(event)}
+    on.keydown={if event.key == " " { controls.hold_key(event) }}
     on.keyup={controls.let_go_of_key(event)}
   >
     <header>
       <h1>"The Coin That " <em>"Rings False"</em></h1>
     </header>
     <div class="stage"><Machine/></div>
-    <div class="front"><News/><TrapButton/></div>
+    <div class="front">
+      <News/>
+      if shop.is_over { <NextSteps/> } else { <TrapButton/> }
+    </div>
     <Receipt class="till"/>
+    <Week class="week"/>
+    <dialog.ConfirmDialog/>
   </main>
 }
 
 view News() {
   <p class="news" role="status">
-    if shop.last_drop is some(drop) {
+    if shop.is_over {
+      <strong>{words.verdict(shop.round.evidence.coins_marked(:fake))}</strong>
+      " You took {shop.drop_count.with_noun("drop", "drops")}, and par is {shop.day.par}."
+    } else if shop.last_drop is some(drop) {
       <strong class={if drop.rang_false { "false" } else { "true" }}>
         {words.result_of(drop)}
       </strong>

@@ -33,6 +33,8 @@ task notice_leaving {
 }
 
 pub fn hold_key(event: KeyEvent) {
+  // When the day is over, a fresh press is left to the button that has the focus.
+  if shop.is_over and not event.repeat { return }
   event.prevent_default()
   if not event.repeat { hold(:key(event.key)) }
 }

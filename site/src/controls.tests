@@ -23,12 +23,13 @@ test "holding Space gathers coins in the pan, and letting go drops them" {
   expect not is_open(tab) and has_dropped_three(tab)
 }
 
-test "Enter holds the button when it has the focus" {
+test "Enter or Space holds the button when it has the focus" {
+  held = each("enter", "space")
   tab = open_tab("/")
   tab.focus(css("#trap"))
-  tab.key_down("enter")
+  tab.key_down(held)
   wait_for_coin(tab, 4)
-  tab.key_up("enter")
+  tab.key_up(held)
   wait(500ms)
   expect has_dropped_three(tab)
 }

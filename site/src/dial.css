@@ -8,3 +8,14 @@
 
 text { fill: var(--ink); font-size: 20px; text-anchor: middle }
 .reading { font-size: 30px; font-weight: 700 }
+
+.star { fill: none; stroke: #9a6b16; stroke-width: 2; stroke-linejoin: round }
+.star.earned { fill: #eeb22e }
+
+@media (prefers-reduced-motion: no-preference) {
+  .star { animation: arrive 0.5s cubic-bezier(0.3, 1.8, 0.5, 1) backwards }
+}
+
+@keyframes arrive {
+  from { transform: scale(0) rotate(-90deg) }
+}

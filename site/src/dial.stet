@@ -1,4 +1,5 @@
-// The dial at the hub, which gives the odds of the handful in the pan.
+// The dial at the hub, which gives the odds of the handful in the pan, and at last the day's score.
+import ./words
 import ./advice { odds_of }
 import ./geometry { hub }
 import ./shop
@@ -17,7 +18,7 @@ table appraisal(percent: Int) -> Str {
 pub view Dial() {
   <g class="dial" transform="translate({hub.text()})">
     <circle class="enamel" r="113"/>
-    <Gauge/>
+    if shop.is_over { <Score/> } else { <Gauge/> }
   </g>
 }
 
@@ -40,4 +41,19 @@ view Gauge() {
     <text class="reading" y="44">{shop.day.title}</text>
     <text y="69">"{shop.day.fake_count.with_noun("fake", "fakes")} · par {shop.day.par}"</text>
   }
+}
+
+view Score() {
+  for star in 0..3 {
+    <g transform="translate({(star - 1) * 58} {if star == 1 { -54 } else { -32 }})">
+      <path
+        class="star"
+        class.earned={star < shop.day.stars(shop.drop_count)}
+        style.animation-delay="{star * 160}ms"
+        d="M 0 -28 L 8 -11 27 -9 13 4 16 23 0 14 -16 23 -13 4 -27 -9 -8 -11 Z"
+      />
+    </g>
+  }
+  <text class="reading" y="34">{words.against_par(shop.drop_count, shop.day.par)}</text>
+  <text y="62">{shop.drop_count.with_noun("drop", "drops")}</text>
 }

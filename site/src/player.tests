@@ -57,3 +57,14 @@ pub fn cut(tab: BrowserTab, first: Int, size: Int) -> Bool {
   expect rang_false == (tab.count(css(".ripple .clean")) == 0)
   rang_false
 }
+
+// Corners Monday's fake in three drops, and returns its number.
+pub fn halve_monday(tab: BrowserTab, then_wait: Duration = 2s) -> Int {
+  var first = 1
+  for size in [4, 2, 1] {
+    if not cut(tab, first, size) { first += size }
+  }
+
+  wait(then_wait)
+  first
+}

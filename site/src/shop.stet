@@ -28,6 +28,15 @@ pub live pace = @day.pace(@drop_count)
 pub live speed = @day.speed(@drop_count)
 pub live caught = @track.caught()
 pub live is_ringing = @in_flight is some(current) and current.age >= flight.lands_at
+pub live is_solved = @round.is_solved()
+pub live is_over = @is_solved and @in_flight is none
+
+pub fn start(chosen: Day) {
+  @day = chosen
+  @round = deal(chosen)
+  @track = Track(chosen.coin_count)
+  @in_flight = none
+}
 
 fn deal(chosen: Day) -> Round {
   Round.deal(chosen.coin_count, chosen.fake_count, Random.below(1 << 48))
@@ -36,7 +45,7 @@ fn deal(chosen: Day) -> Round {
 // Coins that are still on the counter hurry back, so that the player never has to wait for them.
 pub fn open_trap() {
   fly_until(flight.leaves_at)
-  @track.open()
+  if not @is_solved { @track.open() }
 }
 
 // Lets the handful fall. A trap that caught nothing costs no drop.

@@ -58,3 +58,12 @@ pub fn briefing(coin_count: Size, fake_count: Size) -> Text {
   if fake_count == 1 { return "One of these {coin_count} coins is a fake." }
   "Exactly {fake_count} of these {coin_count} coins are fakes."
 }
+
+pub fn verdict(fakes: [Size]) -> Text {
+  "The {if fakes.size == 1 { "fake was" } else { "fakes were" }} {name_coins(fakes)}."
+}
+
+pub fn against_par(drop_count: Size, par: Size) -> Text {
+  if drop_count == par { return "Par!" }
+  if drop_count < par { "{par - drop_count} under par!" } else { "{drop_count - par} over par" }
+}

@@ -21,3 +21,7 @@ test "a lesson names only what the latest drop proved" {
   expect last_lesson(2, ["xx....", "o....."]) == "That clears coin 1, and exposes coin 2!"
   expect last_lesson(2, ["xx....", "xxx..."]) == "That was certain already."
 }
+
+test "a score is given against par" {
+  expect [4, 6, 9].map(drops => against_par(drops, 6)) == ["2 under par!", "Par!", "3 over par"]
+}

@@ -1,0 +1,21 @@
+nav { display: grid; align-content: start; gap: 0.125rem }
+
+.day {
+  display: grid;
+  grid-template: auto auto / 1fr auto;
+  grid-auto-flow: column;
+  gap: 0 0.5rem;
+  padding: clamp(0.05rem, 2svh - 0.65rem, 0.6rem) 0.75rem;
+  border-left: 3px solid transparent;
+  border-radius: 0.25rem;
+  line-height: 1.2;
+  text-align: left;
+}
+
+.day:hover { background: #ffffff12 }
+.day[aria-current="true"] { border-color: var(--gold); background: #0005 }
+.day small { color: var(--faded); font-size: 0.875rem }
+
+.next-steps { display: flex; gap: 0.75rem }
+.next-steps button { height: 3.5rem; padding-inline: min(3.5vw, 1.5rem); border-radius: 2rem; font-size: min(4.2vw, 1.15rem); font-weight: 700 }
+.next-steps .primary { color: var(--ink); background: linear-gradient(#ffe29a, var(--brass)) }

@@ -1,0 +1,51 @@
+// Moving from one day to another.
+import widgets/dialog
+import ./days { Day }
+import ./shop
+
+action choose(day: Day) {
+  skip if running
+
+  if shop.drop_count > 0 and not shop.is_solved {
+    is_sure = await dialog.confirm(
+      "Give up on this purse?",
+      detail: "You’ll start {day.title} with new coins.",
+      accept: "Give up",
+      decline: "Keep going",
+    )
+    if not is_sure { return }
+  }
+
+  shop.start(day)
+
+  // On a phone, the list of days is below the machine.
+  Window.scroll_to("shop")
+}
+
+pub view Week(...nav) {
+  <nav aria-label="Days of the week" ...>
+    for day in Day.all {
+      <button
+        class="plain day"
+        aria-label="Play {day.title}"
+        aria-current={day == shop.day}
+        on.click={choose(day)}
+      >
+        <strong>{day.title}</strong>
+        <small>
+          "{day.fake_count.with_noun("fake", "fakes")} in {day.coin_count} · par {day.par}"
+        </small>
+      </button>
+    }
+  </nav>
+}
+
+// These take the place of the trap's button when a day is over.
+pub view NextSteps() {
+  <div class="next-steps">
+    <button on.click={shop.start(shop.day)}>"{shop.day.title} again"</button>
+    <button class="primary" autofocus on.click={shop.start(shop.day.next() else :monday)}>
+      if shop.day.next() is some(next) { "On to {next.title}" } else { "Start a new week" }
+    </button>
+  </div>
+}

@@ -1,0 +1,66 @@
+import test_tabs { css, wait }
+import ./player { cut, halve_monday, marked, open_shop }
+
+with test_tabs
+
+test "halving wins Monday at par, and Space goes on to Tuesday" {
+  tab = open_shop()
+  fake = halve_monday(tab)
+  expect marked(tab, "fake") == [fake] and marked(tab, "good").size == 7
+  expect tab.texts(css(".news")) == ["The fake was coin {fake}. You took 3 drops, and par is 3."]
+  expect tab.texts(css(".dial text")) == ["Par!", "3 drops"] and tab.count(css(".star.earned")) == 3
+  expect tab.texts(css(".tally .figure")) == ["1/1", "3"]
+  expect tab.is_focused("On to Tuesday")
+
+  tab.press("space")
+  expect tab.texts(css(".dial text")) == ["Tuesday", "1 fake · par 4"]
+  expect marked(tab, "unknown").size == 16 and tab.count(css(".ripple, .clue, .receipt li")) == 0
+}
+
+test "a wasted drop costs a star, and the day can be played again" {
+  tab = open_shop()
+  _ = cut(tab, 1, 8)
+  _ = halve_monday(tab)
+  expect tab.texts(css(".dial text")) == ["1 over par", "4 drops"]
+  expect tab.count(css(".star.earned")) == 2
+  tab.click("Monday again")
+  expect marked(tab, "unknown").size == 8 and tab.texts(css(".tally .figure")) == ["0/1", "0"]
+}
+
+test "once the last fake is exposed, holding Space neither opens the trap nor skips the result" {
+  tab = open_shop()
+  _ = halve_monday(tab, then_wait: 0s)
+  tab.key_down("space")
+  wait(3s)
+  expect tab.count(css(".trap.open")) == 0
+  tab.key_repeat("space")
+  tab.key_up("space")
+  wait(1s)
+  expect tab.texts(css(".dial text")) == ["Par!", "3 drops"]
+}
+
+test "leaving a day asks first, but only once a drop has been made" {
+  tab = open_shop()
+  tab.click("Play Thursday")
+  expect tab.has_text(css(".news"), "Exactly 2 of these 14 coins are fakes.")
+  expect tab.texts(css(".day[aria-current=true] strong")) == ["Thursday"]
+
+  // The day's button still has the focus, and Space mustn't press it again.
+  _ = cut(tab, 2, 3)
+  tab.click("Play Sunday")
+  tab.click("Keep going")
+  expect tab.texts(css(".tally .figure")) == ["0/2", "1"]
+  tab.click("Play Sunday")
+  tab.click("Give up")
+  expect tab.texts(css(".receipt dd")) == ["0 of 20", "0 of 4", "10,626", "3.0"]
+}
+
+test "a handful that's falling doesn't land in the next day's round" {
+  tab = open_shop()
+  tab.key_down("space")
+  wait(2s)
+  tab.key_up("space")
+  tab.click("Play Friday")
+  wait(2s)
+  expect tab.texts(css(".tally .figure")) == ["0/2", "0"] and marked(tab, "unknown").size == 20
+}
