@@ -68,3 +68,5 @@ pub fn halve_monday(tab: BrowserTab, then_wait: Duration = 2s) -> Int {
   wait(then_wait)
   first
 }
+
+pub fn choose_day(tab: BrowserTab, title: Str) { tab.click(css(".day", showing: title)) }

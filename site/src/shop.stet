@@ -1,4 +1,6 @@
 // The state of the game, and everything that changes it.
+import storage
+import ./ledger { Ledger }
 import ./words
 import ./evidence { Drop }
 import ./handful { Handful }
@@ -11,7 +13,10 @@ import ./track { Track }
 // a stutter or a hidden tab can't sweep coins into the trap unseen.
 const longest_frame = 100
 
-pub var day = Day.monday
+live saved = storage.slot("ledger", Ledger())
+pub live records = @saved.value
+
+pub var day = @records.first_unfinished_day()
 pub var round = deal(@day)
 pub var track = Track(@day.coin_count)
 pub var in_flight: Flight? = none
@@ -81,4 +86,7 @@ fn land(handful: Handful) {
   before = copy @round.evidence
   _ = @round.drop(handful)
   @lesson = words.lesson(before, @round.evidence)
+  if @is_solved { record(@day, @drop_count) }
 }
+
+fn record(finished: Day, drops: Size) { @saved.change(it => it.enter(finished, drops)) }

@@ -19,3 +19,8 @@ nav { display: grid; align-content: start; gap: 0.125rem }
 .next-steps { display: flex; gap: 0.75rem }
 .next-steps button { height: 3.5rem; padding-inline: min(3.5vw, 1.5rem); border-radius: 2rem; font-size: min(4.2vw, 1.15rem); font-weight: 700 }
 .next-steps .primary { color: var(--ink); background: linear-gradient(#ffe29a, var(--brass)) }
+
+.stars { display: flex; align-items: center; color: var(--gold) }
+.won { fill: currentColor }
+.missed { opacity: 0.35 }
+.best { text-align: right }

@@ -1,4 +1,5 @@
 // Moving from one day to another.
+import icons { Icon }
 import widgets/dialog
 import ./days { Day }
 import ./shop
@@ -25,19 +26,24 @@ action choose(day: Day) {
 pub view Week(...nav) {
   <nav aria-label="Days of the week" ...>
     for day in Day.all {
-      <button
-        class="plain day"
-        aria-label="Play {day.title}"
-        aria-current={day == shop.day}
-        on.click={choose(day)}
-      >
+      <button class="plain day" aria-current={day == shop.day} on.click={choose(day)}>
         <strong>{day.title}</strong>
         <small>
           "{day.fake_count.with_noun("fake", "fakes")} in {day.coin_count} · par {day.par}"
         </small>
+        if shop.records.best(day) is some(drops) { <Best drops={drops} stars={day.stars(drops)}/> }
       </button>
     }
   </nav>
+}
+
+view Best(drops: Size, stars: Size) {
+  <span class="stars" role="img" aria-label="{stars} of 3 stars">
+    for star in 0..3 {
+      <Icon name={icons.star} class={if star < stars { "won" } else { "missed" }}/>
+    }
+  </span>
+  <small class="best">"best {drops}"</small>
 }
 
 // These take the place of the trap's button when a day is over.

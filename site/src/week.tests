@@ -1,5 +1,5 @@
 import test_tabs { css, wait }
-import ./player { cut, halve_monday, marked, open_shop }
+import ./player { choose_day, cut, halve_monday, marked, open_shop }
 
 with test_tabs
 
@@ -41,16 +41,16 @@ test "once the last fake is exposed, holding Space neither opens the trap nor sk
 
 test "leaving a day asks first, but only once a drop has been made" {
   tab = open_shop()
-  tab.click("Play Thursday")
+  choose_day(tab, "Thursday")
   expect tab.has_text(css(".news"), "Exactly 2 of these 14 coins are fakes.")
   expect tab.texts(css(".day[aria-current=true] strong")) == ["Thursday"]
 
   // The day's button still has the focus, and Space mustn't press it again.
   _ = cut(tab, 2, 3)
-  tab.click("Play Sunday")
+  choose_day(tab, "Sunday")
   tab.click("Keep going")
   expect tab.texts(css(".tally .figure")) == ["0/2", "1"]
-  tab.click("Play Sunday")
+  choose_day(tab, "Sunday")
   tab.click("Give up")
   expect tab.texts(css(".receipt dd")) == ["0 of 20", "0 of 4", "10,626", "3.0"]
 }
@@ -60,7 +60,26 @@ test "a handful that's falling doesn't land in the next day's round" {
   tab.key_down("space")
   wait(2s)
   tab.key_up("space")
-  tab.click("Play Friday")
+  choose_day(tab, "Friday")
   wait(2s)
   expect tab.texts(css(".tally .figure")) == ["0/2", "0"] and marked(tab, "unknown").size == 20
+}
+
+test "a best score outlasts a reload, which opens the first unfinished day" {
+  tab = open_shop()
+  _ = cut(tab, 1, 8)
+  expect tab.count(css(".best")) == 0
+  _ = halve_monday(tab)
+  tab.reload()
+  expect tab.texts(css(".day"))[..2]
+    == ["Monday 1 fake in 8 · par 3 best 4", "Tuesday 1 fake in 16 · par 4"]
+  expect tab.count(css(".won")) == 2 and tab.count(css(".missed")) == 1
+  expect tab.texts(css(".reading")) == ["Tuesday"] and marked(tab, "unknown").size == 16
+}
+
+test "a ledger that can't be read starts the week afresh" {
+  tab = open_shop()
+  tab.store(:local, "ledger", `{"fewest_drops": {"monday": -3}}`)
+  tab.reload()
+  expect tab.texts(css(".reading")) == ["Monday"] and tab.count(css(".best")) == 0
 }
