@@ -16,6 +16,7 @@
   --false-ink: #b5301f;
   --true-glow: #a8f5dc;
   --false-glow: #ff8468;
+  --hint-glow: #63b8ff;
   font-variant-numeric: lining-nums;
 }
 

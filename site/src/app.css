@@ -36,7 +36,9 @@ h1 em { display: block; font-size: 1.75em; font-weight: 700; color: var(--gold) 
 .news { margin: 0; font-size: 1.15rem; line-height: 1.25; text-align: center }
 .news .true { color: var(--true-glow) }
 .news .false { color: var(--false-glow) }
+.news .hint { color: var(--hint-glow) }
 
+.tools { grid-area: 3 / receipt; display: flex; place-self: end; margin-bottom: 1.75rem }
 .week { grid-area: week; margin: 1rem 0 0 -0.9rem; z-index: 1 }
 .till { grid-area: receipt; align-self: start; z-index: 1 }
 
@@ -47,9 +49,10 @@ h1 em { display: block; font-size: 1.75em; font-weight: 700; color: var(--gold) 
     grid-template: "header" "stage" "front" minmax(var(--front-height), auto) "receipt" "week" 1fr / minmax(0, 1fr);
   }
 
-  header { display: flex; align-items: center; justify-content: space-between; padding: 0.375rem 0.75rem }
-  h1 { font-size: 1.15rem }
+  header { display: flex; align-items: center; min-height: 3rem; padding: 0 11.25rem 0 0.75rem }
+  h1 { font-size: 1.05rem }
   h1 em { display: inline; font-size: 1em }
+  .tools { grid-area: header; align-self: center; margin: 0 0.25rem; z-index: 1 }
   .news { font-size: 1rem }
   .till, .week { justify-self: center; width: min(100% - 2rem, 22rem) }
   .week { margin: 1.5rem 0 }

@@ -1,4 +1,5 @@
 import widgets/dialog
+import ./tools { Tools }
 import ./week { NextSteps, Week }
 import ./receipt { Receipt }
 import ./shop
@@ -10,7 +11,7 @@ view Page() {
   <main
     id="shop"
     class="dark"
-    on.keydown={if event.key == " " { controls.hold_key(event) }}
+    on.keydown={if event.key == " " { controls.hold_key(event) } else { tools.press_key(event) }}
     on.keyup={controls.let_go_of_key(event)}
   >
     <header>
@@ -21,6 +22,7 @@ view Page() {
       <News/>
       if shop.is_over { <NextSteps/> } else { <TrapButton/> }
     </div>
+    <Tools class="tools"/>
     <Receipt class="till"/>
     <Week class="week"/>
     <dialog.ConfirmDialog/>
@@ -32,6 +34,10 @@ view News() {
     if shop.is_over {
       <strong>{words.verdict(shop.round.evidence.coins_marked(:fake))}</strong>
       " You took {shop.drop_count.with_noun("drop", "drops")}, and par is {shop.day.par}."
+      if shop.has_had_hint { " You had a hint, so this sets no record." }
+    } else if shop.hint is some(handful) {
+      <strong class="hint">"Try {words.name_coins(handful.coins())}."</strong>
+      " With a hint, this purse sets no record."
     } else if shop.last_drop is some(drop) {
       <strong class={if drop.rang_false { "false" } else { "true" }}>
         {words.result_of(drop)}

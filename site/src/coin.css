@@ -10,6 +10,8 @@
 .crack { fill: none; stroke: #120d10; stroke-width: 2 }
 text { fill: var(--figure); font-size: 27px; font-weight: 700; text-anchor: middle }
 
+.spotlight { fill: var(--hint-glow) }
+.hinted { --edge: #2a7fd0; --groove: #cfe8ff }
 .halo { fill: none; stroke: #fff; stroke-width: 3; opacity: 0 }
 .next .halo { opacity: 0.9 }
 

@@ -5,12 +5,20 @@ import ./poses { Pose }
 // A coin is drawn with this radius, and then scaled.
 const drawn_radius = 30.0
 
-pub view Coin(number: Size, mark: Mark, pose: Pose, is_next: Bool = false) {
+pub view Coin(
+  number: Size,
+  mark: Mark,
+  pose: Pose,
+  is_next: Bool = false,
+  is_hinted: Bool = false,
+) {
   <g
     class="coin {mark.name}"
     class.next={is_next}
+    class.hinted={is_hinted}
     transform="translate({pose.center.text()}) scale({(pose.radius / drawn_radius).to_fixed(3)})"
   >
+    if is_hinted { <circle class="spotlight" r="38"/> }
     <circle class="halo" r="33"/>
     <circle class="edge" r={drawn_radius}/>
     <circle class="milling" r="27.5" pathLength="48" transform="rotate({pose.spin.to_fixed(1)})"/>

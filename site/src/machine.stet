@@ -47,6 +47,7 @@ view Coins() {
       number={index + 1}
       mark={mark}
       pose={poses.pose_of(index, shop.track, shop.speed, shop.in_flight)}
+      is_hinted={shop.hint?.has(index) else false}
       is_next={index == shop.track.next_coin()}
     />
   }

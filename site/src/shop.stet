@@ -1,5 +1,6 @@
 // The state of the game, and everything that changes it.
 import storage
+import ./advice
 import ./ledger { Ledger }
 import ./words
 import ./evidence { Drop }
@@ -24,6 +25,9 @@ pub var in_flight: Flight? = none
 // What the latest drop proved.
 pub var lesson = ""
 
+pub var hint: Handful? = none
+pub var has_had_hint = false
+
 pub live marks = @round.marks()
 pub live cleared_count = @marks.count(mark => mark == :good)
 pub live exposed_count = @marks.count(mark => mark == :fake)
@@ -41,6 +45,8 @@ pub fn start(chosen: Day) {
   @round = deal(chosen)
   @track = Track(chosen.coin_count)
   @in_flight = none
+  @hint = none
+  @has_had_hint = false
 }
 
 fn deal(chosen: Day) -> Round {
@@ -60,6 +66,13 @@ pub fn close_trap() {
 }
 
 pub fn put_back() { @track.close() }
+
+// A handful that's still falling lands first, or the hint would be out of date at once.
+pub fn ask_for_hint() {
+  fly_until(flight.lands_at)
+  @hint = advice.most_even_cut(@round.evidence)
+  if @hint is not none { @has_had_hint = true }
+}
 
 task keep_rolling {
   var last_frame = (await Window.next_frame()).round()
@@ -86,7 +99,8 @@ fn land(handful: Handful) {
   before = copy @round.evidence
   _ = @round.drop(handful)
   @lesson = words.lesson(before, @round.evidence)
-  if @is_solved { record(@day, @drop_count) }
+  @hint = none
+  if @is_solved and not @has_had_hint { record(@day, @drop_count) }
 }
 
 fn record(finished: Day, drops: Size) { @saved.change(it => it.enter(finished, drops)) }

@@ -1,0 +1,1 @@
+button { color: var(--paper); font-size: 1.25rem }

@@ -1,0 +1,48 @@
+import test_tabs { css, wait }
+import ./player { choose_day, cut, halve_monday, marked, open_shop }
+
+with test_tabs
+
+test "a hint shows an even cut until the next drop" {
+  tab = open_shop()
+  tab.click("Hint")
+  expect marked(tab, "hinted") == [1, 2, 3, 4]
+  expect tab.texts(css(".news strong")) == ["Try coins 1–4."]
+  _ = cut(tab, 2, 1)
+  expect marked(tab, "hinted").is_empty()
+}
+
+test "a purse solved with a hint sets no record, but the next one does" {
+  tab = open_shop()
+  tab.press("h")
+  _ = halve_monday(tab)
+  expect tab.has_text(css(".news"), "You had a hint, so this sets no record.")
+  expect tab.count(css(".best")) == 0 and tab.is_disabled("Hint")
+  tab.click("Monday again")
+  _ = halve_monday(tab)
+  expect tab.texts(css(".best")) == ["best 3"]
+}
+
+test "the hints win Sunday within par, and every ring and mark fits the fakes that are exposed" {
+  set_time_limit(180s)
+  tab = open_shop()
+  choose_day(tab, "Sunday")
+  var rings = List<(List<Int>, Bool)>(), cleared = List<Int>(), exposed = List<Int>()
+  while tab.is_enabled("Hint") {
+    tab.press("h")
+    coins = marked(tab, "hinted")
+    first = coins.first_where(coin => not coins.has((coin + 22) % 24 + 1)) else panic("no hint")
+    rings.push((coins, cut(tab, first, coins.size)))
+    cleared += marked(tab, "good")
+    exposed += marked(tab, "fake")
+  }
+
+  wait(2s)
+  fakes = marked(tab, "fake")
+  expect fakes.size == 4 and marked(tab, "good").size == 20 and rings.size <= 15
+  for (coins, rang_false) in rings { expect rang_false == coins.any(coin => fakes.has(coin)) }
+  expect exposed.all(coin => fakes.has(coin)) and not cleared.any(coin => fakes.has(coin))
+  expect tab.count(css(".receipt li")) == rings.size
+  tab.click("Start a new week")
+  expect tab.texts(css(".reading")) == ["Monday"]
+}
