@@ -1,4 +1,5 @@
 // The one button, and the keys that stand in for it.
+import ./sounds
 import ./shop
 
 type Holder = key(Text) | pointer(Int)
@@ -9,12 +10,16 @@ var holder: Holder? = none
 fn hold(by: Holder) {
   if shop.track.is_open() { return }
   @holder = by
+  sounds.wake()
   shop.open_trap()
 }
 
 fn let_go(by: Holder) {
   if @holder != by { return }
   @holder = none
+
+  // A finger only counts as a click once it's lifted.
+  sounds.wake()
   shop.close_trap()
 }
 

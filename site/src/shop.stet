@@ -1,5 +1,6 @@
 // The state of the game, and everything that changes it.
 import storage
+import ./sounds
 import ./advice
 import ./ledger { Ledger }
 import ./words
@@ -84,7 +85,9 @@ task keep_rolling {
 }
 
 fn advance(milliseconds: Size) {
+  caught_before = @track.caught()
   @track.roll(milliseconds * @speed)
+  if @caught is some(handful) and handful != caught_before { sounds.catch_coin(handful.size) }
   if @in_flight is some(current) { fly_until(current.age + milliseconds) }
 }
 
@@ -93,11 +96,12 @@ fn fly_until(age: Size) {
   if age <= current.age { return }
   @in_flight = if age < flight.ends_at { Flight { ..current, age } } else { none }
   if current.age < flight.lands_at <= age { land(current.handful) }
+  if @is_over { sounds.award(@day.stars(@drop_count)) }
 }
 
 fn land(handful: Handful) {
   before = copy @round.evidence
-  _ = @round.drop(handful)
+  sounds.ring(@round.drop(handful))
   @lesson = words.lesson(before, @round.evidence)
   @hint = none
   if @is_solved and not @has_had_hint { record(@day, @drop_count) }

@@ -2,10 +2,12 @@
 import icons { Icon }
 import widgets/shortcuts
 import widgets/tooltips
+import ./preferences
 import ./shop
 
 table Tool | label: Str | shortcut: Str {
   hint     | "Hint"     | "h"
+  mute     | "Mute"     | "m"
 }
 
 live commands =
@@ -20,12 +22,16 @@ pub fn press_key(event: KeyEvent) {
 fn use(tool: Tool) {
   match tool {
     :hint => shop.ask_for_hint()
+    :mute => preferences.toggle_sound()
   }
 }
 
 pub view Tools(...div) {
   <div ...>
     <ToolButton tool={:hint} disabled={shop.is_solved}><Icon name={icons.lightbulb}/></ToolButton>
+    <ToolButton tool={:mute} aria-pressed={preferences.is_muted}>
+      <Icon name={if preferences.is_muted { icons.volume_x } else { icons.volume_2 }}/>
+    </ToolButton>
   </div>
   <tooltips.Tooltips/>
 }

@@ -46,3 +46,12 @@ test "the hints win Sunday within par, and every ring and mark fits the fakes th
   tab.click("Start a new week")
   expect tab.texts(css(".reading")) == ["Monday"]
 }
+
+test "the choice to mute is remembered" {
+  tab = open_shop()
+  tab.press("m")
+  tab.reload()
+  expect tab.attribute("Mute", "aria-pressed") == "true"
+  tab.click("Mute")
+  expect tab.attribute("Mute", "aria-pressed") == "false"
+}

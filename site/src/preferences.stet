@@ -1,0 +1,12 @@
+// The player's choices, which are kept in the browser.
+import json { Json }
+import storage
+
+data Preferences { is_muted: Bool = false }
+Preferences is Json
+
+live saved = storage.slot("preferences", Preferences {})
+
+pub live is_muted = @saved.value.is_muted
+
+pub fn toggle_sound() { @saved.change(it => it.is_muted = not it.is_muted) }

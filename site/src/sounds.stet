@@ -1,0 +1,66 @@
+// The game's sounds, which are all synthesized. None says more than the picture does.
+import browser
+import ./evidence { Drop }
+import ./preferences
+
+// Any of these notes sound well together. They're a pentatonic scale, in hertz.
+const bell_notes = [1046.5, 1568.0, 1318.5, 2093.0, 1760.0, 2349.3]
+
+// These clash, so a false ring buzzes.
+const clank_notes = [147.0, 156.0, 221.0, 409.0]
+
+var audio: AudioContext? = none
+
+// A browser allows sound only from a click or a key press, so the controls call this.
+pub action wake() {
+  restart if running
+
+  if preferences.is_muted or not window.supports("AudioContext") { return }
+  context = @audio else AudioContext()
+  @audio = context
+
+  // If the browser refuses, the game goes on in silence.
+  await context.resume() catch _ { return }
+}
+
+// The pitch rises as the pan fills, so that coins can be counted by ear.
+pub fn catch_coin(handful_size: Size) {
+  play(:triangle, 620.0 + 45.0 * F64(handful_size), volume: 0.12, seconds: 0.07)
+}
+
+pub fn ring(drop: Drop) {
+  if drop.rang_false {
+    for note in clank_notes {
+      play(:sawtooth, note, volume: 0.09, seconds: 0.3)
+      play(:square, note, volume: 0.03, seconds: 0.15, delay: 0.17)
+    }
+  } else {
+    chime(bell_notes[..min(drop.handful.size, bell_notes.size)], 0.035)
+  }
+}
+
+pub fn award(stars: Size) { chime(bell_notes[..stars + 1].sorted(), 0.16) }
+
+fn chime(notes: [F64], gap: F64) {
+  for index, note in notes {
+    delay = gap * F64(index)
+    play(:sine, note, volume: 0.1, seconds: 1.6, delay: delay)
+
+    // An overtone that isn't a harmonic is what makes it sound like metal.
+    play(:sine, note * 2.76, volume: 0.025, seconds: 0.6, delay: delay)
+  }
+}
+
+fn play(wave: OscillatorType, frequency: F64, volume: F64, seconds: F64, delay: F64 = 0.0) {
+  if preferences.is_muted { return }
+  context = @audio else return
+  start = context.current_time + delay
+  tone = OscillatorNode(context, frequency: frequency, type: wave)
+  fader = GainNode(context)
+  fader.gain.set_value_at_time(volume, start)
+  fader.gain.exponential_ramp_to_value_at_time(0.0005, start + seconds)
+  tone.connect(fader)
+  fader.connect(context.destination)
+  tone.start(start)
+  tone.stop(start + seconds)
+}
