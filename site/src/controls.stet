@@ -10,16 +10,14 @@ var holder: Holder? = none
 fn hold(by: Holder) {
   if shop.track.is_open() { return }
   @holder = by
-  sounds.wake()
+  sounds.prepare()
   shop.open_trap()
 }
 
 fn let_go(by: Holder) {
   if @holder != by { return }
   @holder = none
-
-  // A finger only counts as a click once it's lifted.
-  sounds.wake()
+  sounds.resume()
   shop.close_trap()
 }
 

@@ -2,10 +2,11 @@
 import test_tabs { BrowserTab, becomes_true, css, open_tab, wait }
 import ./geometry { Point }
 
-// The game plays the same with fewer frames, and is much quicker to test.
+// The game plays the same muted and with fewer frames, and is much quicker to test.
 pub fn open_shop() -> BrowserTab {
   tab = open_tab("/")
   tab.set_frame_rate(12)
+  tab.press("m")
   tab
 }
 

@@ -12,12 +12,17 @@ const clank_notes = [147.0, 156.0, 221.0, 409.0]
 var audio: AudioContext? = none
 
 // A browser allows sound only from a click or a key press, so the controls call this.
-pub action wake() {
+pub fn prepare() {
+  if @audio is none and not preferences.is_muted and window.supports("AudioContext") {
+    @audio = AudioContext()
+  }
+}
+
+// On a touch screen, sound is held back until the finger is lifted.
+pub action resume() {
   restart if running
 
-  if preferences.is_muted or not window.supports("AudioContext") { return }
-  context = @audio else AudioContext()
-  @audio = context
+  context = @audio else return
 
   // If the browser refuses, the game goes on in silence.
   await context.resume() catch _ { return }

@@ -49,7 +49,6 @@ test "the hints win Sunday within par, and every ring and mark fits the fakes th
 
 test "the choice to mute is remembered" {
   tab = open_shop()
-  tab.press("m")
   tab.reload()
   expect tab.attribute("Mute", "aria-pressed") == "true"
   tab.click("Mute")
