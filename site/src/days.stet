@@ -1,5 +1,4 @@
 // The week's seven purses, how fast they roll, and how a day is scored.
-import ./track
 
 // `start_pace` is in hundredths of a coin each second.
 pub table Day | title: Str  | coin_count: Size | fake_count: Size | par: Size | start_pace: Size {
@@ -24,9 +23,6 @@ pub fn Day.next(self) -> Day? { Day.all.get(Int(self) + 1) }
 pub fn Day.pace(self, drop_count: Size) -> Size {
   min(@start_pace + drop_count * pace_added_by_drop, top_pace)
 }
-
-// How far the track rolls in a millisecond.
-pub fn Day.speed(self, drop_count: Size) -> Size { @pace(drop_count) * track.spacing / 100_000 }
 
 pub fn Day.stars(self, drop_count: Size) -> Size {
   if drop_count <= @par { return 3 }

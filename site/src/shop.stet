@@ -1,5 +1,6 @@
 // The state of the game, and everything that changes it.
 import storage
+import ./preferences
 import ./sounds
 import ./advice
 import ./ledger { Ledger }
@@ -9,7 +10,7 @@ import ./handful { Handful }
 import ./flight { Flight }
 import ./days { Day }
 import ./round { Round }
-import ./track { Track }
+import ./track { Track, spacing }
 
 // A frame that comes later than this many milliseconds moves the game on by only this much, so that
 // a stutter or a hidden tab can't sweep coins into the trap unseen.
@@ -34,12 +35,14 @@ pub live cleared_count = @marks.count(mark => mark == :good)
 pub live exposed_count = @marks.count(mark => mark == :fake)
 pub live drop_count = @round.evidence.drops.size
 pub live last_drop: Drop? = @round.evidence.drops.last()
-pub live pace = @day.pace(@drop_count)
-pub live speed = @day.speed(@drop_count)
 pub live caught = @track.caught()
 pub live is_ringing = @in_flight is some(current) and current.age >= flight.lands_at
 pub live is_solved = @round.is_solved()
 pub live is_over = @is_solved and @in_flight is none
+
+// The pace is in hundredths of a coin each second, and the speed is a distance each millisecond.
+pub live pace: Size = @day.pace(@drop_count) / (if preferences.is_slow { 2 } else { 1 })
+pub live speed: Size = @pace * spacing / 100 / 1000
 
 pub fn start(chosen: Day) {
   @day = chosen

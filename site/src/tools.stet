@@ -5,9 +5,10 @@ import widgets/tooltips
 import ./preferences
 import ./shop
 
-table Tool | label: Str | shortcut: Str {
-  hint     | "Hint"     | "h"
-  mute     | "Mute"     | "m"
+table Tool | label: Str   | shortcut: Str {
+  hint     | "Hint"       | "h"
+  slow     | "Half speed" | "s"
+  mute     | "Mute"       | "m"
 }
 
 live commands =
@@ -22,6 +23,7 @@ pub fn press_key(event: KeyEvent) {
 fn use(tool: Tool) {
   match tool {
     :hint => shop.ask_for_hint()
+    :slow => preferences.toggle_speed()
     :mute => preferences.toggle_sound()
   }
 }
@@ -29,6 +31,9 @@ fn use(tool: Tool) {
 pub view Tools(...div) {
   <div ...>
     <ToolButton tool={:hint} disabled={shop.is_solved}><Icon name={icons.lightbulb}/></ToolButton>
+    <ToolButton tool={:slow} aria-pressed={preferences.is_slow}>
+      <Icon name={icons.snail}/>
+    </ToolButton>
     <ToolButton tool={:mute} aria-pressed={preferences.is_muted}>
       <Icon name={if preferences.is_muted { icons.volume_x } else { icons.volume_2 }}/>
     </ToolButton>

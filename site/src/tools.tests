@@ -54,3 +54,10 @@ test "the choice to mute is remembered" {
   tab.click("Mute")
   expect tab.attribute("Mute", "aria-pressed") == "false"
 }
+
+test "at half speed, two coins pass in the time that four would" {
+  tab = open_shop()
+  tab.click("Half speed")
+  wait(4s)
+  expect marked(tab, "next") == [3] and tab.texts(css(".receipt dd"))[3] == "0.6"
+}
