@@ -2,6 +2,7 @@
 import icons { Icon }
 import widgets/shortcuts
 import widgets/tooltips
+import ./help { Help }
 import ./preferences
 import ./shop
 
@@ -9,12 +10,14 @@ table Tool | label: Str   | shortcut: Str {
   hint     | "Hint"       | "h"
   slow     | "Half speed" | "s"
   mute     | "Mute"       | "m"
+  help     | "Help"       | "?"
 }
 
 live commands =
   Tool.all.map(tool => shortcuts.Command { id: tool, label: tool.label, keys: tool.shortcut })
 
 var listener = shortcuts.Listener()
+var shows_help = false
 
 pub fn press_key(event: KeyEvent) {
   if not event.repeat and @listener.press(event, @commands) is some(tool) { use(tool) }
@@ -25,6 +28,10 @@ fn use(tool: Tool) {
     :hint => shop.ask_for_hint()
     :slow => preferences.toggle_speed()
     :mute => preferences.toggle_sound()
+    :help => {
+      shop.put_back()
+      @shows_help = true
+    }
   }
 }
 
@@ -37,7 +44,11 @@ pub view Tools(...div) {
     <ToolButton tool={:mute} aria-pressed={preferences.is_muted}>
       <Icon name={if preferences.is_muted { icons.volume_x } else { icons.volume_2 }}/>
     </ToolButton>
+    <ToolButton tool={:help}><Icon name={icons.circle_question_mark}/></ToolButton>
   </div>
+  if @shows_help {
+    <Help on.close={@shows_help = false}><shortcuts.Sheet commands={@commands}/></Help>
+  }
   <tooltips.Tooltips/>
 }
 

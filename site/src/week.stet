@@ -7,6 +7,7 @@ import ./shop
 action choose(day: Day) {
   skip if running
 
+  shop.put_back()
   if shop.drop_count > 0 and not shop.is_solved {
     is_sure = await dialog.confirm(
       "Give up on this purse?",
