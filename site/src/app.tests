@@ -18,6 +18,7 @@ test "Monday's eight coins roll toward the trap in order" {
 test "a handful lands on the counter together, and its coins go back to their places, marked" {
   tab = open_shop()
   rang_false = cut(tab, 8, 3)
+  expect tab.count(css(if rang_false { ".cat.startled" } else { ".cat.pleased" })) == 1
   wait(700ms)
   for place, number in [8, 1, 2] {
     expect is_near(center_of_coin(tab, number), 243.0 + 57.0 * F64(place), 694.0)

@@ -1,4 +1,5 @@
 // The picture of the whole machine.
+import ./cat { Cat }
 import ./dial { Dial }
 import ./ripple { Ripple }
 import ./coin { Coin, Metals }
@@ -20,7 +21,9 @@ pub view Machine() {
     if shop.last_drop is some(drop) {
       <Ripple key={shop.drop_count} rang_false={drop.rang_false} is_fresh={shop.is_ringing}/>
     }
+    <scenery.Sweets/>
     <scenery.Stand/>
+    <Cat/>
     <Tally x={50} figure="{shop.exposed_count}/{shop.day.fake_count}" label="exposed"/>
     <Tally
       x={550}

@@ -31,5 +31,25 @@ view Leg() {
     class="leg"
     d="M 140 502 C 92 560 136 600 122 660 M 121 545 c 30 -34 62 0 40 16 c -12 7 -20 -6 -11 -11"
   />
-  <path class="foot" d="M 98 667 q 24 -30 48 0 z"/>
+  <path class="brass" d="M 98 667 q 24 -30 48 0 z"/>
+}
+
+// Only a wide window has room for the jars that stand outside the picture.
+pub view Sweets() {
+  <Jar x={-116} color="#7fb069"/>
+  <Jar x={-36} color="#e8b440"/>
+  <Jar x={44} color="#d4604f"/>
+}
+
+view Jar(x: Int, color: Literal) {
+  <g transform="translate({x} 670)">
+    <ellipse class="shadow" rx="36" ry="6"/>
+    for sweet in 0..14 {
+      row = sweet / 4
+      <circle class="sweet" cx={sweet % 4 * 12 - 20 + row % 2 * 4} cy={-9 - row * 11} r="6.5" fill={color}/>
+    }
+    <rect class="glass" x="-30" y="-68" width="60" height="68" rx="12"/>
+    <path class="glint" d="M -21 -55 v 22"/>
+    <path class="brass" d="M -22 -68 v -8 h 16 a 7 7 0 1 1 12 0 h 16 v 8 z"/>
+  </g>
 }
