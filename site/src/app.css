@@ -57,3 +57,21 @@ h1 em { display: block; font-size: 1.75em; font-weight: 700; color: var(--gold) 
   .till, .week { justify-self: center; width: min(100% - 2rem, 22rem) }
   .week { margin: 1.5rem 0 }
 }
+
+/* A phone on its side has the button beside the machine. */
+@media (orientation: landscape) and (max-height: 32rem) {
+  main {
+    --stage-width: calc(100svh * 600 / 780);
+    grid-template:
+      ". stage header ." 3rem
+      ". stage front ." calc(100svh - 3rem)
+      ". receipt week ." auto
+      / 1fr var(--stage-width) minmax(0, 26rem) 1fr;
+  }
+
+  header { display: flex; align-items: center; padding: 0 11.25rem 0 0 }
+  h1 { font-size: 1.05rem }
+  h1 em { display: inline; font-size: 1em }
+  .tools { grid-area: header; align-self: center; margin: 0; z-index: 1 }
+  .front { padding-bottom: 22svh; background: none; z-index: 1 }
+}
