@@ -18,8 +18,8 @@ main {
     var(--wall);
 }
 
-header { grid-area: header; padding-top: 1.5rem; z-index: 1 }
-h1 { margin: 0; font-size: 1.6rem; font-weight: 400; line-height: 1.05 }
+header { grid-area: header; padding-top: 2.5svh; z-index: 1 }
+h1 { margin: 0; font-size: min(1.7rem, 3.3svh, 2.3vw); font-weight: 400; line-height: 1.05 }
 h1 em { display: block; font-size: 1.75em; font-weight: 700; color: var(--gold) }
 
 .stage { grid-area: stage; align-self: end; justify-self: center; width: var(--stage-width) }
@@ -39,7 +39,7 @@ h1 em { display: block; font-size: 1.75em; font-weight: 700; color: var(--gold) 
 .news .hint { color: var(--hint-glow) }
 
 .tools { grid-area: 3 / receipt; display: flex; place-self: end; margin-bottom: 1.75rem }
-.week { grid-area: week; margin: 1rem 0 0 -0.9rem; z-index: 1 }
+.week { grid-area: week; max-width: 15rem; margin: 2svh 0 0 -0.9rem; z-index: 1 }
 .till { grid-area: receipt; align-self: start; z-index: 1 }
 
 @media (max-width: 56rem) {
@@ -55,7 +55,7 @@ h1 em { display: block; font-size: 1.75em; font-weight: 700; color: var(--gold) 
   .tools { grid-area: header; align-self: center; margin: 0 0.25rem; z-index: 1 }
   .news { font-size: 1rem }
   .till, .week { justify-self: center; width: min(100% - 2rem, 22rem) }
-  .week { margin: 1.5rem 0 }
+  .week { max-width: none; margin: 1.5rem 0 }
 }
 
 /* A phone on its side has the button beside the machine. */

@@ -49,3 +49,8 @@ test "the track is faster after each drop" {
   wait(4s)
   expect tab.texts(css(".coin.next")) == ["7"]
 }
+
+test "pressing things at random breaks nothing" {
+  set_time_limit(120s)
+  open_shop().run_random_steps(40)
+}

@@ -20,12 +20,18 @@ pub view Cat() {
     <ellipse class="shadow" rx="44" ry="7"/>
     <path class="tail" d="M 24 -8 C 52 -8 34 -44 45 -62"/>
     if @mood == :startled {
-      <path class="fur" d="M -30 0 l -13 -10 8 -6 -11 -13 12 -3 -8 -16 13 1 -4 -17 16 -10 h 34 l 16 10 -4 17 13 -1 -8 16 12 3 -11 13 8 6 -13 10 z"/>
+      <path
+        class="fur"
+        d="M -30 0 l -13 -10 8 -6 -11 -13 12 -3 -8 -16 13 1 -4 -17 16 -10 h 34 l 16 10 -4 17 13 -1 -8 16 12 3 -11 13 8 6 -13 10 z"
+      />
     } else {
       <path class="fur" d="M -28 0 C -46 -14 -30 -56 -17 -76 H 17 C 30 -56 46 -14 28 0 Z"/>
     }
     <path class="bib" d="M -15 -66 Q -14 -34 0 -22 Q 14 -34 15 -66 Z"/>
-    <path class="stripes" d="M -32 -24 l 9 3 M -29 -38 l 9 3 M 32 -24 l -9 3 M 29 -38 l -9 3 M 0 -16 V -4"/>
+    <path
+      class="stripes"
+      d="M -32 -24 l 9 3 M -29 -38 l 9 3 M 32 -24 l -9 3 M 29 -38 l -9 3 M 0 -16 V -4"
+    />
     <ellipse class="bib" cx="-11" cy="-3" rx="10" ry="6"/>
     <ellipse class="bib" cx="11" cy="-3" rx="10" ry="6"/>
     <g transform="translate(0 -86)"><Head mood={@mood}/></g>
@@ -43,7 +49,10 @@ view Head(mood: Mood) {
     <path class="whiskers" d="M -15 9 l -24 -4 M -15 13 l -23 4 M 15 9 l 24 -4 M 15 13 l 23 4"/>
     match mood {
       :dozing => <path class="line" d="M -19 -3 q 6 5 12 0 M 7 -3 q 6 5 12 0"/>
-      :pleased => <path class="line" d="M -19 -1 q 6 -9 12 0 M 7 -1 q 6 -9 12 0 M -8 13 q 4 6 8 0 q 4 6 8 0"/>
+      :pleased => <path
+        class="line"
+        d="M -19 -1 q 6 -9 12 0 M 7 -1 q 6 -9 12 0 M -8 13 q 4 6 8 0 q 4 6 8 0"
+      />
       :watching => <Eyes pupil_width={4.5}/>
       :startled => {
         <Eyes pupil_width={1.5}/>

@@ -96,3 +96,23 @@ test "pressing again while a handful is falling lands it, and starts the next cu
   wait_for_coin(tab, 6)
   expect tab.is_visible("Let go to drop 2 coins")
 }
+
+test "the focus moving to the button doesn't count as leaving the window" {
+  tab = open_tab("/")
+  tab.focus("Help")
+  tab.hover(css("#trap"))
+  tab.pointer_down()
+  wait(1s)
+  expect tab.is_visible("Let go to drop 1 coin")
+}
+
+test "a second finger doesn't end the first one's cut" {
+  tab = open_tab("/")
+  tab.finger_down(css("#trap"), 100.0, 20.0)
+  tab.finger_down(css("#trap"), 200.0, 20.0, finger: 2)
+  tab.finger_up(finger: 2)
+  wait(2800ms)
+  tab.finger_up()
+  wait(500ms)
+  expect has_dropped_three(tab)
+}

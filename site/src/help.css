@@ -1,5 +1,6 @@
 .help { width: 36rem }
 h2 { color: var(--gold); font-size: 1.6rem; outline: none }
+p { color: var(--paper) }
 
 ul {
   display: grid;

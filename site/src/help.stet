@@ -10,7 +10,7 @@ pub view Help(children: view(), on.close) {
     <h2 id="help-title" tabindex="-1" autofocus>"How to play"</h2>
     <p>
       <strong>"Hold the button or Space"</strong>
-      " to open the trap. It catches each coin that crosses the dotted line. "
+      " to open the trap. It catches each coin that passes the arrow. "
       <strong>"Let go"</strong>
       " to drop them together. A clean ripple means all are good, and a jagged one means at least one is a fake."
     </p>
@@ -30,7 +30,7 @@ pub view Help(children: view(), on.close) {
       " There’s no clock, but each drop speeds up the track. A handful tells you most when the dial is near 50%."
     </p>
     <p>
-      "Par can always be made, wherever the fakes are. It earns three stars, and up to two drops more earn two."
+      "Par can always be made, wherever the fakes are. It earns three stars, and up to two drops more earn two. A purse that you solve with a hint sets no record."
     </p>
     children()
     <button class="primary" on.click={on.close()}>"Back to the counter"</button>

@@ -6,7 +6,7 @@
   -webkit-user-select: none;
 }
 
-.sight { stroke: var(--false-glow); stroke-width: 2.5; stroke-dasharray: 5 5 }
+.arrow { fill: var(--paper); stroke: var(--ink); stroke-width: 2; stroke-linejoin: round }
 .beam { fill: var(--gold); opacity: 0; transition: opacity 0.15s }
 .open .beam { opacity: 0.14 }
 .hinge { fill: url(#brass); stroke: #5e3d0e }

@@ -34,6 +34,7 @@ pub view Machine() {
     <Dial/>
     <Trap/>
     <Coins/>
+    <Arrow/>
   </svg>
 }
 
@@ -56,14 +57,10 @@ view Coins() {
   }
 }
 
-// The trap's two doors, the line that a coin has to cross, and the pan that gathers the handful.
+// The trap's two doors, and the pan that gathers the handful.
 view Trap() {
   <g class="trap" class.open={shop.track.is_open()}>
     <path class="beam" d="M 262 551 H 338 L 446 626 H 154 Z"/>
-    <path
-      class="sight"
-      d="M 300 {geometry.hub.y + geometry.slate_radius(shop.day.coin_count)} V 548"
-    />
     <path class="door left" d="M 260 551 Q 280 554 299 554"/>
     <path class="door right" d="M 340 551 Q 320 554 301 554"/>
     <circle class="hinge" cx="260" cy="551" r="7"/>
@@ -74,4 +71,11 @@ view Trap() {
     <path class="floor left" d="M 160 629 H 299"/>
     <path class="floor right" d="M 440 629 H 301"/>
   </g>
+}
+
+// The open trap catches a coin as its middle passes this.
+view Arrow() {
+  live tip = geometry.on_wheel(0.0, geometry.slate_radius(shop.day.coin_count) + 9.0)
+
+  <path class="arrow" d="M {@tip.text()} l -11 -20 h 22 z"/>
 }

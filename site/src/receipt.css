@@ -3,7 +3,7 @@
   color: var(--ink);
   background: linear-gradient(#d8c9a6, var(--paper) 1.5rem);
   /* The lower edge is torn. */
-  mask: conic-gradient(from -45deg at bottom, #000 90deg, transparent 0) 50% / 14px 100%;
+  mask: conic-gradient(from -45deg at bottom, #000 90deg, transparent 0) bottom / 14px 110% repeat-x;
 }
 
 h2 { margin: 0 0 0.75rem; font-size: 1.2rem; text-align: center }
@@ -20,7 +20,7 @@ svg { display: block; width: 100% }
 .roll {
   display: flex;
   flex-direction: column-reverse;
-  max-height: 38svh;
+  max-height: max(6rem, 100svh - 28rem);
   margin-bottom: 0.75rem;
   overflow-y: auto;
   /* A scrollbar would push the strips out of line with the coins above them. */

@@ -46,7 +46,13 @@ view Jar(x: Int, color: Literal) {
     <ellipse class="shadow" rx="36" ry="6"/>
     for sweet in 0..14 {
       row = sweet / 4
-      <circle class="sweet" cx={sweet % 4 * 12 - 20 + row % 2 * 4} cy={-9 - row * 11} r="6.5" fill={color}/>
+      <circle
+        class="sweet"
+        cx={sweet % 4 * 12 - 20 + row % 2 * 4}
+        cy={-9 - row * 11}
+        r="6.5"
+        fill={color}
+      />
     }
     <rect class="glass" x="-30" y="-68" width="60" height="68" rx="12"/>
     <path class="glint" d="M -21 -55 v 22"/>

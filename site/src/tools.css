@@ -1,1 +1,2 @@
-button { color: var(--paper); font-size: 1.25rem }
+button { width: 2.75rem; height: 2.75rem; border-radius: 50%; color: var(--paper); font-size: 1.35rem }
+button[aria-pressed="true"] { color: var(--gold); background: #ffd77226 }

@@ -19,6 +19,7 @@ action choose(day: Day) {
   }
 
   shop.start(day)
+  Window.focus("trap")
 
   // On a phone, the list of days is below the machine.
   Window.scroll_to("shop")

@@ -45,7 +45,9 @@ test "leaving a day asks first, but only once a drop has been made" {
   expect tab.has_text(css(".news"), "Exactly 2 of these 14 coins are fakes.")
   expect tab.texts(css(".day[aria-current=true] strong")) == ["Thursday"]
 
-  // The day's button still has the focus, and Space mustn't press it again.
+  // Space mustn't press a day's button that has the focus.
+  expect tab.is_focused(css("#trap"))
+  tab.focus(css(".day", showing: "Friday"))
   _ = cut(tab, 2, 3)
   choose_day(tab, "Sunday")
   tab.click("Keep going")

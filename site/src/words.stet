@@ -41,6 +41,10 @@ pub fn lesson(before: Evidence, after: Evidence) -> Text {
   if after.possible.size == before.possible.size { return "That was certain already." }
   exposed = newly_marked(before, after, :fake)
   cleared = newly_marked(before, after, :good)
+  if exposed.is_empty() and after.drops.last()?.handful.coins().sorted() == cleared {
+    return if cleared.size == 1 { "It’s good." } else { "They’re all good." }
+  }
+
   match (exposed.is_empty(), cleared.is_empty()) {
     (true, true) => "At least one of them is a fake."
     (true, false) => "That clears {name_coins(cleared)}."

@@ -15,6 +15,7 @@ fn last_lesson(fake_count: Size, pictures: [Str]) -> Text {
 }
 
 test "a lesson names only what the latest drop proved" {
+  expect last_lesson(2, ["o.....", ".oo..."]) == "They’re all good."
   expect last_lesson(2, ["o.....", "ooo..."]) == "That clears coins 2 and 3."
   expect last_lesson(2, ["o.....", ".xx..."]) == "At least one of them is a fake."
   expect last_lesson(2, ["o.....", "xx...."]) == "That exposes coin 2!"
