@@ -6,7 +6,9 @@ import ./handful { Handful }
 pub data Odds { ringing_true: Size, ringing_false: Size }
 
 pub fn odds_of(evidence: Evidence, handful: Handful) -> Odds {
-  ringing_false = evidence.possible.count(layout => handful.rings_false(layout))
+  // This runs as each coin is caught, so it looks only at the handful's coins in each layout.
+  coins = handful.coins()
+  ringing_false = evidence.possible.count(layout => coins.any(coin => layout[coin]))
   Odds { ringing_true: evidence.possible.size - ringing_false, ringing_false }
 }
 
