@@ -14,6 +14,9 @@ pub fn odds_of(evidence: Evidence, handful: Handful) -> Odds {
 
 // The chance of a false ring. It's only 0 or 100 if the result is certain.
 pub fn Odds.percent_false(self) -> Int {
+  claim (result == 0) == (@ringing_false == 0)
+  claim (result == 100) == (@ringing_true == 0 and @ringing_false > 0)
+
   if @ringing_false == 0 { return 0 }
   if @ringing_true == 0 { return 100 }
   total = @ringing_true + @ringing_false

@@ -16,7 +16,10 @@ pub fn Round.new(fakes: Layout) -> Round {
 }
 
 pub fn Round.deal(coin_count: Size, fake_count: Size, seed: Int) -> Round {
-  var fakes = List.filled_by(coin_count, coin => coin < fake_count)
+  require fake_count <= coin_count
+  claim result.evidence.coin_count == coin_count and result.evidence.fake_count == fake_count
+
+  var fakes = List.filled(fake_count, true) + List.filled(coin_count - fake_count, false)
   var rng = random.new(seed)
   rng.shuffle(edit fakes)
   Round(fakes)

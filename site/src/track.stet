@@ -27,7 +27,16 @@ pub fn Track.next_coin(self) -> Size { @passed() % @coin_count }
 
 pub fn Track.is_open(self) -> Bool { @passed_when_opened is not none }
 
-pub fn Track.roll(edit self, distance: Size) { @distance += distance }
+pub fn Track.roll(edit self, distance: Size) {
+  claim if not old @is_open() { @caught() is none }
+
+  // A handful only ever grows at its end.
+  claim if old @caught() is some(before) {
+    @caught() is some(after) and after.first == before.first and after.size >= before.size
+  }
+
+  @distance += distance
+}
 
 pub fn Track.open(edit self) {
   claim @is_open() and @caught() == old @caught()
