@@ -28,6 +28,7 @@ pub fn Track.next_coin(self) -> Size { @passed() % @coin_count }
 pub fn Track.is_open(self) -> Bool { @passed_when_opened is not none }
 
 pub fn Track.roll(edit self, distance: Size) {
+  claim @distance == old @distance + distance
   claim if not old @is_open() { @caught() is none }
 
   // A handful only ever grows at its end.
