@@ -70,6 +70,7 @@ test "leaving the tab in the middle of a cut puts the coins back" {
   wait_for_coin(tab, 4)
   tab.hide()
   tab.show()
+  tab.key_repeat("space")
   expect not is_open(tab)
   tab.key_up("space")
   wait(500ms)
@@ -115,4 +116,14 @@ test "a second finger doesn't end the first one's cut" {
   tab.finger_up()
   wait(500ms)
   expect has_dropped_three(tab)
+}
+
+test "the track doesn't leap ahead for the time that the tab was hidden" {
+  tab = open_tab("/")
+  wait(100ms)
+  tab.hide()
+  wait(3s)
+  tab.show()
+  wait(100ms)
+  expect marked(tab, "next") == [1]
 }

@@ -1,5 +1,5 @@
 import test_tabs { css, role }
-import ./player { cut, open_shop }
+import ./player { cut, numbers_in, open_shop }
 
 with test_tabs
 
@@ -24,6 +24,8 @@ test "a drop is reported, counted, and drawn across its own coins" {
   for number in 1..=8 {
     expected = if (2 <= number <= 6) == (first == 2) { shape } else { "left-out" }
     expect tab.count(css(".receipt li g:nth-child({number}) .{expected}")) == 1
+    placement = tab.attribute(css(".receipt li g:nth-child({number})"), "transform") else ""
+    expect numbers_in(placement)[0] == 30.0 * F64(number - 1)
   }
 
   suspects = if rang_false { size } else { 8 - size }

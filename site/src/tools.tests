@@ -1,5 +1,5 @@
 import test_tabs { css, wait }
-import ./player { choose_day, cut, halve_monday, marked, open_shop }
+import ./player { choose_day, cut, gather, halve_monday, marked, open_shop }
 
 with test_tabs
 
@@ -10,6 +10,22 @@ test "a hint shows an even cut until the next drop" {
   expect tab.texts(css(".news strong")) == ["Try coins 1–4."]
   _ = cut(tab, 2, 1)
   expect marked(tab, "hinted").is_empty()
+}
+
+test "a hint doesn't carry over to another purse" {
+  tab = open_shop()
+  tab.press("h")
+  choose_day(tab, "Tuesday")
+  expect marked(tab, "hinted").is_empty()
+}
+
+test "a hint allows for a handful that's still falling" {
+  tab = open_shop()
+  gather(tab, 1, 4)
+  tab.key_up("space")
+  tab.press("h")
+  wait(1s)
+  expect marked(tab, "hinted") == marked(tab, "unknown")[..2]
 }
 
 test "a purse solved with a hint sets no record, but the next one does" {

@@ -85,3 +85,16 @@ test "a ledger that can't be read starts the week afresh" {
   tab.reload()
   expect tab.texts(css(".reading")) == ["Monday"] and tab.count(css(".best")) == 0
 }
+
+test "a day's fakes aren't always in the same place" {
+  tab = open_shop()
+  var rings = Set<Bool>()
+  for _ in 0..20 {
+    rings.add(cut(tab, 1, 4))
+    if rings.size == 2 { break }
+    choose_day(tab, "Monday")
+    tab.click("Give up")
+  }
+
+  expect rings.size == 2
+}
