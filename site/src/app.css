@@ -33,7 +33,7 @@ h1 em { display: block; font-size: 1.75em; font-weight: 700; color: var(--gold) 
   background: linear-gradient(#190c06, #2a160c 1.5rem);
 }
 
-.news { margin: 0; font-size: 1.15rem; line-height: 1.25; text-align: center }
+.news { margin: 0; font-size: 1.15rem; line-height: 1.25; text-align: center; text-wrap: balance }
 .news .true { color: var(--true-glow) }
 .news .false { color: var(--false-glow) }
 .news .hint { color: var(--hint-glow) }

@@ -1,9 +1,17 @@
 .receipt {
-  padding: 1.25rem 1.1rem 1.6rem;
+  position: relative;
+  padding: 1.25rem 1.1rem 1.1rem;
   color: var(--ink);
   background: linear-gradient(#d8c9a6, var(--paper) 1.5rem);
-  /* The lower edge is torn. */
-  mask: conic-gradient(from -45deg at bottom, #000 90deg, transparent 0) bottom / 14px 110% repeat-x;
+}
+
+/* The lower edge is torn. */
+.receipt::after {
+  content: "";
+  position: absolute;
+  inset: calc(100% - 1px) 0 auto;
+  height: 8px;
+  background: conic-gradient(from -45deg at bottom, var(--paper) 90deg, transparent 0) top / 14px 8px repeat-x;
 }
 
 h2 { margin: 0 0 0.75rem; font-size: 1.2rem; text-align: center }
