@@ -33,7 +33,7 @@ It's also proved that a round counts as solved exactly when every coin has its t
 - Par can always be made. A test follows the hints through every layout of the fakes, on all seven days.
 - The zigzags and the marks together say exactly what the drops did, on generated rounds.
 - The dial's odds, the count of possible answers, the stars, the pace and the sentences.
-- The controls, the saving, and all that the page draws, including that it shows the proved rings and marks. Page tests play whole days, interrupt gestures, and try six window sizes.
+- The controls, the saving, and what the page draws, including that it shows the proved rings and marks. Page tests play whole days, interrupt gestures, and try six window sizes.
 
 The tests run the code for the sounds, but nobody has listened to them.
 
