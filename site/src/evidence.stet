@@ -82,5 +82,14 @@ pub fn Evidence.marks(self) -> List<Mark> {
 }
 
 pub fn Evidence.coins_marked(self, wanted: Mark) -> List<Size> {
+  claim every coin in result { coin < @coin_count and @mark(coin) == wanted }
+  claim every coin in 0..@coin_count {
+    if @mark(coin) == wanted { result.has(coin) }
+  }
+
+  claim every later in 0..result.size {
+    every earlier in 0..later { result[earlier] < result[later] }
+  }
+
   List.filled_by(@coin_count, coin => Size(coin)).filter(coin => @mark(coin) == wanted)
 }

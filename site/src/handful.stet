@@ -8,14 +8,21 @@ pub type Layout = List<Bool>
 pub data Handful { first: Size, size: Size, coin_count: Size }
   where first < coin_count and 1 <= size <= coin_count
 
+// The coin that's reached by counting this many places round the loop, from the handful's first.
+pub spec fn Handful.counting(self, places: Int) -> Int { (@first + places) % @coin_count }
+
 pub fn Handful.has(self, coin: Size) -> Bool {
+  claim result == any place in 0..@size { @counting(place) == coin }
+
+  spec its_place = if coin >= @first { coin - @first } else { coin + @coin_count - @first }
+  prove if coin < @coin_count { @counting(its_place) == coin }
   coin < @coin_count and (@first <= coin < @first + @size or coin + @coin_count < @first + @size)
 }
 
 // The coin that comes `place` coins after the handful's first.
 pub fn Handful.coin_at(self, place: Size) -> Size {
   require place < @size
-  claim result == (@first + place) % @coin_count
+  claim result == @counting(place)
   claim @has(result)
 
   if @first + place < @coin_count { @first + place } else { @first + place - @coin_count }
@@ -30,7 +37,16 @@ pub fn Handful.place_of(self, coin: Size) -> Size? {
   if coin >= @first { coin - @first } else { coin + @coin_count - @first }
 }
 
-pub fn Handful.coins(self) -> List<Size> { List.filled_by(@size, place => @coin_at(place)) }
+pub fn Handful.coins(self) -> List<Size> {
+  claim result.size == @size
+  claim every place, coin in result { coin == @counting(place) }
+
+  // No coin is named that wasn't dropped, and none is left out or named twice.
+  claim every coin: Size { result.has(coin) == @has(coin) }
+  claim result.all_distinct(coin => coin)
+
+  List.filled_by(@size, place => @coin_at(place))
+}
 
 pub fn Handful.rings_false(self, layout: [Bool]) -> Bool {
   claim result == any coin in 0..layout.size { layout[coin] and @has(coin) }
