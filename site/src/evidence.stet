@@ -17,6 +17,8 @@ pub type Evidence {
   claim every layout: Layout {
     if fits(layout, @coin_count, @fake_count, @drops) { @possible.has(layout) }
   }
+  // None is listed twice, so counting the list counts the possible answers.
+  claim @possible.all_distinct(layout => layout)
 
 // A layout fits if it has the stated number of fakes, and each drop would have rung as it did.
 pub spec fn fits(layout: Layout, coin_count: Size, fake_count: Size, drops: [Drop]) -> Bool {

@@ -11,6 +11,8 @@ pub fn all_layouts(coin_count: Size, fake_count: Size) -> List<Layout> {
     if hides(layout, coin_count, fake_count) { result.has(layout) }
   }
 
+  claim result.all_distinct(layout => layout)
+
   if fake_count > coin_count { return [] }
   if coin_count == 0 { return [Layout()] }
   last_is_good = each_ending_in(all_layouts(coin_count - 1, fake_count), false)
