@@ -1,11 +1,26 @@
 // Weighs up a cut before it's made, from the evidence alone.
 import ./evidence { Evidence }
-import ./handful { Handful }
+import ./handful { Handful, Layout }
+import ./round { Round }
 
 // Of the layouts that are still possible, how many would make a handful ring each way.
 pub data Odds { ringing_true: Size, ringing_false: Size }
 
+// No layout that fits the evidence would give this result.
+pub spec fn rules_out(evidence: Evidence, handful: Handful, rang_false: Bool) -> Bool {
+  every layout: Layout {
+    if evidence.allows(layout) { handful.rings_false(layout) != rang_false }
+  }
+}
+
 pub fn odds_of(evidence: Evidence, handful: Handful) -> Odds {
+  require handful.coin_count == evidence.coin_count
+  claim never panics
+  claim result.ringing_false == evidence.possible.count(layout => handful.rings_false(layout))
+  claim result.ringing_true == evidence.possible.count(layout => not handful.rings_false(layout))
+  claim (result.ringing_false == 0) == rules_out(evidence, handful, true)
+  claim (result.ringing_true == 0) == rules_out(evidence, handful, false)
+
   // This runs as each coin is caught, so it looks only at the handful's coins in each layout.
   coins = handful.coins()
   ringing_false = evidence.possible.count(layout => coins.any(coin => layout[coin]))
@@ -16,11 +31,38 @@ pub fn odds_of(evidence: Evidence, handful: Handful) -> Odds {
 pub fn Odds.percent_false(self) -> Int {
   claim (result == 0) == (@ringing_false == 0)
   claim (result == 100) == (@ringing_true == 0 and @ringing_false > 0)
+  claim 0 <= result <= 100
+
+  // It's the nearest percent, or less than one away where that would be a false certainty.
+  spec layouts = @ringing_true + @ringing_false
+  spec error = (result * layouts - 100 * @ringing_false).abs()
+  claim 2 * error <= layouts or (result is 1 | 99 and error < layouts)
 
   if @ringing_false == 0 { return 0 }
   if @ringing_true == 0 { return 100 }
   total = @ringing_true + @ringing_false
   ((@ringing_false * 100 + total / 2) / total).clamp(1, 99)
+}
+
+pub table appraisal(percent: Int) -> Str {
+  0       => "sure to ring true"
+  1..=39  => "likely true"
+  40..=60 => "an even cut!"
+  61..=99 => "likely false"
+  else    => "sure to ring false"
+}
+
+// The dial says "sure" exactly when every layout that fits the evidence would ring that way.
+pub proof fn is_sure_just_when_certain(round: Round, handful: Handful) {
+  require handful.coin_count == round.evidence.coin_count
+
+  spec said = appraisal(odds_of(round.evidence, handful).percent_false())
+  claim (said == "sure to ring true") == rules_out(round.evidence, handful, true)
+  claim (said == "sure to ring false") == rules_out(round.evidence, handful, false)
+
+  // So the ring that follows never contradicts it.
+  claim said
+    != if round.would_ring_false(handful) { "sure to ring true" } else { "sure to ring false" }
 }
 
 // The cut that leaves the fewest layouts if it rings the less helpful way. A tie goes to the

@@ -14,6 +14,12 @@ test "a chance is never rounded to a certainty" {
   expect Odds { ringing_true: 7, ringing_false: 0 }.percent_false() == 0
 }
 
+test "a cut counts as even from 40% to 60%" {
+  expect [1, 39, 40, 60, 61, 99].map(appraisal) == [
+    "likely true", "likely true", "an even cut!", "an even cut!", "likely false", "likely false",
+  ]
+}
+
 test "the most even cut halves the suspects, and wastes no coins" {
   expect most_even_cut(evidence_from(1, ["oooo...."])) == handful_from("....xx..")
 }

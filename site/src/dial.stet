@@ -1,19 +1,11 @@
 // The dial at the hub, which gives the odds of the handful in the pan, and at last the day's score.
 import ./words
-import ./advice { odds_of }
+import ./advice { appraisal, odds_of }
 import ./geometry { hub }
 import ./shop
 
 // The needle swings this many degrees to each side.
 const swing = 80
-
-table appraisal(percent: Int) -> Str {
-  0       => "sure to ring true"
-  1..=39  => "likely true"
-  40..=60 => "an even cut!"
-  61..=99 => "likely false"
-  else    => "sure to ring false"
-}
 
 pub view Dial() {
   <g class="dial" transform="translate({hub.text()})">

@@ -1,5 +1,5 @@
 import test_tabs { css, wait }
-import ./player { cut, gather, open_shop, wait_for_coin }
+import ./player { cut, gather, let_go, open_shop, wait_for_coin }
 
 with test_tabs
 
@@ -24,4 +24,20 @@ test "the dial allows for what earlier drops have shown" {
   rang_false = cut(tab, 1, 4)
   gather(tab, 8, 4)
   expect tab.texts(css(".reading")) == [if rang_false { "75% false" } else { "25% false" }]
+}
+
+test "a handful that the dial is sure of rings as it said" {
+  tab = open_shop()
+  is_in_middle = cut(tab, 3, 4)
+  for (first, has_fake) in [(3, is_in_middle), (7, not is_in_middle)] {
+    gather(tab, first, 4)
+    expect tab.texts(css(".dial text"))
+      == if has_fake {
+        ["100% false", "sure to ring false"]
+      } else {
+        ["0% false", "sure to ring true"]
+      }
+
+    expect let_go(tab) == has_fake
+  }
 }

@@ -52,6 +52,11 @@ pub fn gather(tab: BrowserTab, first: Int, size: Int) {
 // Drops `size` coins, starting with the one numbered `first`, and says whether they rang false.
 pub fn cut(tab: BrowserTab, first: Int, size: Int) -> Bool {
   gather(tab, first, size)
+  let_go(tab)
+}
+
+// Drops the coins that have been gathered, and says whether they rang false.
+pub fn let_go(tab: BrowserTab) -> Bool {
   tab.key_up("space")
   wait(400ms)
   rang_false = tab.count(css(".ripple .jagged")) > 0

@@ -25,9 +25,14 @@ pub fn Round.deal(coin_count: Size, fake_count: Size, seed: Int) -> Round {
   Round(fakes)
 }
 
+// Proofs in other files may speak of the fakes, though their code can't.
+pub spec fn Round.would_ring_false(self, handful: Handful) -> Bool {
+  any coin in 0..@fakes.size { @fakes[coin] and handful.has(coin) }
+}
+
 pub fn Round.drop(edit self, handful: Handful) -> Drop {
   claim result.handful == handful
-  claim result.rang_false == any coin in 0..@fakes.size { @fakes[coin] and handful.has(coin) }
+  claim result.rang_false == @would_ring_false(handful)
   claim @evidence.drops == old @evidence.drops + [result]
 
   drop = Drop { handful, rang_false: handful.rings_false(@fakes) }
