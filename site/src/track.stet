@@ -5,19 +5,39 @@ import ./handful { Handful }
 // doubt whether a coin has reached the trap.
 pub const spacing = 1_000_000
 
+// `opened_at` is how far the track had rolled when the trap was opened, or none if it's shut.
 pub type Track {
   pub readonly coin_count: Size,
   pub readonly distance: Size,
-  passed_when_opened: Size?,
+  pub readonly opened_at: Size?,
 }
   claim @coin_count > 0
-  claim if @passed_when_opened is some(passed) { passed <= @distance / spacing }
+  claim if @opened_at is some(opened) { opened <= @distance }
+  claim every method except [roll] { @distance == old @distance }
+  claim every method except [open, close] { @opened_at == old @opened_at }
 
-// The first coin starts one space short of the trap.
+// The coins take turns to reach the trap, in their order and one space apart. The first starts one
+// space short of it.
+pub spec fn distance_at(turn: Int) -> Int { (turn + 1) * spacing }
+
+pub spec fn Track.coin_with(self, turn: Int) -> Int { turn % @coin_count }
+
+pub spec fn Track.was_open_for(self, turn: Int) -> Bool {
+  @opened_at is some(opened) and opened < distance_at(turn) <= @distance
+}
+
+// This is the first turn that the trap was open for, and the handful is its coin and the next few.
+pub spec fn Track.gathered_from(self, turn: Int, handful: Handful) -> Bool {
+  not @was_open_for(turn - 1) and every place in 0..handful.size {
+    @was_open_for(turn + place) and handful.counting(place) == @coin_with(turn + place)
+  }
+}
+
 pub fn Track.new(coin_count: Size) -> Track {
   require coin_count > 0
+  claim result.coin_count == coin_count and result.distance == 0 and result.opened_at is none
 
-  Track { coin_count, distance: 0, passed_when_opened: none }
+  Track { coin_count, distance: 0, opened_at: none }
 }
 
 // How many times a coin has reached the trap.
@@ -25,7 +45,7 @@ fn Track.passed(self) -> Size { @distance / spacing }
 
 pub fn Track.next_coin(self) -> Size { @passed() % @coin_count }
 
-pub fn Track.is_open(self) -> Bool { @passed_when_opened is not none }
+pub fn Track.is_open(self) -> Bool { @opened_at is not none }
 
 pub fn Track.roll(edit self, distance: Size) {
   claim @distance == old @distance + distance
@@ -41,21 +61,38 @@ pub fn Track.roll(edit self, distance: Size) {
 
 pub fn Track.open(edit self) {
   claim @is_open() and @caught() == old @caught()
+  claim @opened_at == (old @opened_at else @distance)
 
-  if not @is_open() { @passed_when_opened = @passed() }
+  if not @is_open() { @opened_at = @distance }
 }
 
-pub fn Track.close(edit self) { @passed_when_opened = none }
+pub fn Track.close(edit self) {
+  claim @opened_at is none
+
+  @opened_at = none
+}
 
 // The coins that have reached the trap since it was opened. After a whole lap, that's all of them.
 pub fn Track.caught(self) -> Handful? {
-  before = try @passed_when_opened
+  // No coin gets past the open trap.
+  claim every turn: Size {
+    if @was_open_for(turn) { result is some(handful) and handful.has(@coin_with(turn)) }
+  }
+
+  // The handful has no others, and has them in the order that they came.
+  claim if result is some(handful) {
+    handful.coin_count == @coin_count and any turn: Size { @gathered_from(turn, handful) }
+  }
+
+  before = (try @opened_at) / spacing
   size = min(@passed() - before, @coin_count)
   if size == 0 { return none }
-  Handful { first: before % @coin_count, size, coin_count: @coin_count }
+  handful = Handful { first: before % @coin_count, size, coin_count: @coin_count }
+  prove @gathered_from(before, handful)
+  handful
 }
 
 // How far the track has rolled since the trap caught the coin at this place in its handful.
 pub fn Track.rolled_since_catch(self, place: Size) -> Int? {
-  @distance - ((try @passed_when_opened) + place + 1) * spacing
+  @distance - ((try @opened_at) / spacing + place + 1) * spacing
 }
