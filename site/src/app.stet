@@ -32,8 +32,8 @@ view Page() {
 view News() {
   <p class="news" role="status">
     if shop.is_over {
-      <strong>{words.verdict(shop.round.evidence.coins_marked(:fake))}</strong>
-      " You took {shop.drop_count.with_noun("drop", "drops")}, and par is {shop.day.par}."
+      <strong>{words.verdict(shop.game.round.evidence.coins_marked(:fake))}</strong>
+      " You took {shop.drop_count.with_noun("drop", "drops")}, and par is {shop.game.day.par}."
       if shop.has_had_hint { " You had a hint, so this sets no record." }
     } else if shop.hint is some(handful) {
       <strong class="hint">"Try {words.name_coins(handful.coins())}."</strong>
@@ -44,7 +44,7 @@ view News() {
       </strong>
       " {shop.lesson}"
     } else {
-      <strong>{words.briefing(shop.day.coin_count, shop.day.fake_count)}</strong>
+      <strong>{words.briefing(shop.game.day.coin_count, shop.game.day.fake_count)}</strong>
       " Hold to gather a handful, and let go to hear it ring."
     }
   </p>

@@ -4,12 +4,12 @@ import ./shop
 type Mood = dozing | watching | pleased | startled
 
 fn current_mood() -> Mood {
-  if shop.track.is_open() { return :watching }
+  if shop.game.track.is_open() { return :watching }
   if shop.is_ringing and shop.last_drop is some(drop) {
     return if drop.rang_false { :startled } else { :pleased }
   }
 
-  if shop.in_flight is not none { return :watching }
+  if shop.game.in_flight is not none { return :watching }
   if shop.is_over { :pleased } else { :dozing }
 }
 

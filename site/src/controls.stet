@@ -8,7 +8,7 @@ type Holder = key(Text) | pointer(Int)
 var holder: Holder? = none
 
 fn hold(by: Holder) {
-  if shop.track.is_open() { return }
+  if shop.game.track.is_open() { return }
   @holder = by
   sounds.prepare()
   shop.open_trap()
@@ -52,7 +52,7 @@ pub view TrapButton() {
   <button
     id="trap"
     class="plain"
-    class.held={shop.track.is_open()}
+    class.held={shop.game.track.is_open()}
     on.pointerdown={if event.button == 0 { hold(:pointer(event.id)) }}
     // With this handler, the button hears of a pointer that's let go outside it.
     on.pointermove={}
@@ -63,7 +63,7 @@ pub view TrapButton() {
   >
     if shop.caught is some(handful) {
       "Let go to drop {handful.size.with_noun("coin", "coins")}"
-    } else if shop.track.is_open() {
+    } else if shop.game.track.is_open() {
       "Keep holding…"
     } else {
       "Hold to open the trap"

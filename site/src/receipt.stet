@@ -6,30 +6,34 @@ import ./words
 
 const strip_width = 240.0
 
-live column_width = strip_width / F64(shop.day.coin_count)
+live column_width = strip_width / F64(shop.game.day.coin_count)
 
 fn middle_of(coin: Size) -> F64 { (F64(coin) + 0.5) * @column_width }
 
 pub view Receipt(...section) {
-  live ways = shop.round.evidence.possible.size
+  live ways = shop.game.round.evidence.possible.size
 
   <section class="receipt" aria-labelledby="receipt-title" ...>
-    <h2 id="receipt-title">"{shop.day.title}’s drops"</h2>
+    <h2 id="receipt-title">"{shop.game.day.title}’s drops"</h2>
     <Heading/>
     if shop.drop_count == 0 {
       <p class="none-yet">"None yet. Each handful is noted here."</p>
     }
     <div class="roll">
       <ol>
-        for index, drop in shop.round.evidence.drops key index { <li><Strip drop={drop}/></li> }
+        for index, drop in shop.game.round.evidence.drops key index {
+          <li><Strip drop={drop}/></li>
+        }
       </ol>
     </div>
     <dl>
       <div>
         <dt>"Coins cleared"</dt>
-        <dd>"{shop.cleared_count} of {shop.day.coin_count - shop.day.fake_count}"</dd>
+        <dd>"{shop.cleared_count} of {shop.game.day.coin_count - shop.game.day.fake_count}"</dd>
       </div>
-      <div><dt>"Fakes exposed"</dt><dd>"{shop.exposed_count} of {shop.day.fake_count}"</dd></div>
+      <div>
+        <dt>"Fakes exposed"</dt><dd>"{shop.exposed_count} of {shop.game.day.fake_count}"</dd>
+      </div>
       <div><dt>"Possible answers"</dt><dd>{@ways.with_commas()}</dd></div>
       <div><dt>"Coins a second"</dt><dd>{(F64(shop.pace) / 100.0).to_fixed(1)}</dd></div>
     </dl>
@@ -38,7 +42,7 @@ pub view Receipt(...section) {
 
 view Heading() {
   // With many coins there's only room for every second number.
-  live numbered_every = if shop.day.coin_count > 16 { 2 } else { 1 }
+  live numbered_every = if shop.game.day.coin_count > 16 { 2 } else { 1 }
 
   <svg class="heading" viewBox="0 0 {strip_width} 28" aria-hidden="true">
     for coin, mark in shop.marks key coin {

@@ -18,6 +18,7 @@ pub fn Round.new(fakes: Layout) -> Round {
 pub fn Round.deal(coin_count: Size, fake_count: Size, seed: Int) -> Round {
   require fake_count <= coin_count
   claim result.evidence.coin_count == coin_count and result.evidence.fake_count == fake_count
+  claim result.evidence.drops.is_empty()
 
   var fakes = List.filled(fake_count, true) + List.filled(coin_count - fake_count, false)
   var rng = random.new(seed)
@@ -26,11 +27,14 @@ pub fn Round.deal(coin_count: Size, fake_count: Size, seed: Int) -> Round {
 }
 
 // Proofs in other files may speak of the fakes, though their code can't.
+pub spec fn Round.layout(self) -> Layout { @fakes }
+
 pub spec fn Round.would_ring_false(self, handful: Handful) -> Bool {
   any coin in 0..@fakes.size { @fakes[coin] and handful.has(coin) }
 }
 
 pub fn Round.drop(edit self, handful: Handful) -> Drop {
+  proved require handful.coin_count == @evidence.coin_count
   claim result.handful == handful
   claim result.rang_false == @would_ring_false(handful)
   claim @evidence.drops == old @evidence.drops + [result]

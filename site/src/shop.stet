@@ -7,10 +7,10 @@ import ./ledger { Ledger }
 import ./words
 import ./evidence { Drop }
 import ./handful { Handful }
-import ./flight { Flight }
+import ./flight
 import ./days { Day }
-import ./round { Round }
-import ./track { Track, spacing }
+import ./game { Game, Landing }
+import ./track { spacing }
 
 // A frame that comes later than this many milliseconds moves the game on by only this much, so that
 // a stutter or a hidden tab can't sweep coins into the trap unseen.
@@ -19,10 +19,7 @@ const longest_frame = 100
 live saved = storage.slot("ledger", Ledger())
 pub live records = @saved.value
 
-pub var day = @records.first_unfinished_day()
-pub var round = deal(@day)
-pub var track = Track(@day.coin_count)
-pub var in_flight: Flight? = none
+pub var game = deal(@records.first_unfinished_day())
 
 // What the latest drop proved.
 pub var lesson = ""
@@ -30,51 +27,38 @@ pub var lesson = ""
 pub var hint: Handful? = none
 pub var has_had_hint = false
 
-pub live marks = @round.marks()
+pub live marks = @game.round.marks()
 pub live cleared_count = @marks.count(mark => mark == :good)
 pub live exposed_count = @marks.count(mark => mark == :fake)
-pub live drop_count = @round.evidence.drops.size
-pub live last_drop: Drop? = @round.evidence.drops.last()
-pub live caught = @track.caught()
-pub live is_ringing = @in_flight is some(current) and current.age >= flight.lands_at
-pub live is_solved = @round.is_solved()
-pub live is_over = @is_solved and @in_flight is none
+pub live drop_count = @game.round.evidence.drops.size
+pub live last_drop: Drop? = @game.round.evidence.drops.last()
+pub live caught = @game.track.caught()
+pub live is_ringing = @game.in_flight is some(current) and current.age >= flight.lands_at
+pub live is_solved = @game.round.is_solved()
+pub live is_over = @is_solved and @game.in_flight is none
 
 // The pace is in hundredths of a coin each second, and the speed is a distance each millisecond.
-pub live pace: Size = @day.pace(@drop_count) / (if preferences.is_slow { 2 } else { 1 })
+pub live pace: Size = @game.day.pace(@drop_count) / (if preferences.is_slow { 2 } else { 1 })
 pub live speed: Size = @pace * spacing / 100 / 1000
 
 pub fn start(chosen: Day) {
-  @day = chosen
-  @round = deal(chosen)
-  @track = Track(chosen.coin_count)
-  @in_flight = none
+  @game = deal(chosen)
   @hint = none
   @has_had_hint = false
 }
 
-fn deal(chosen: Day) -> Round {
-  Round.deal(chosen.coin_count, chosen.fake_count, Random.below(1 << 48))
-}
+fn deal(chosen: Day) -> Game { Game(chosen, Random.below(1 << 48)) }
 
-// Coins that are still on the counter hurry back, so that the player never has to wait for them.
-pub fn open_trap() {
-  fly_until(flight.leaves_at)
-  if not @is_solved { @track.open() }
-}
+pub fn open_trap() { announce(@game.open_trap()) }
 
-// Lets the handful fall. A trap that caught nothing costs no drop.
-pub fn close_trap() {
-  if @track.caught() is some(handful) { @in_flight = Flight { handful } }
-  @track.close()
-}
+pub fn close_trap() { @game.close_trap() }
 
-pub fn put_back() { @track.close() }
+pub fn put_back() { @game.put_back() }
 
 // A handful that's still falling lands first, or the hint would be out of date at once.
 pub fn ask_for_hint() {
-  fly_until(flight.lands_at)
-  @hint = advice.most_even_cut(@round.evidence)
+  announce(@game.land_now())
+  @hint = advice.most_even_cut(@game.round.evidence)
   if @hint is not none { @has_had_hint = true }
 }
 
@@ -88,26 +72,18 @@ task keep_rolling {
 }
 
 fn advance(milliseconds: Size) {
-  caught_before = @track.caught()
-  @track.roll(milliseconds * @speed)
+  (caught_before, was_over) = (@caught, @is_over)
+  announce(@game.advance(milliseconds, @speed))
   if @caught is some(handful) and handful != caught_before { sounds.catch_coin(handful.size) }
-  if @in_flight is some(current) { fly_until(current.age + milliseconds) }
+  if @is_over and not was_over { sounds.award(@game.day.stars(@drop_count)) }
 }
 
-fn fly_until(age: Size) {
-  current = @in_flight else return
-  if age <= current.age { return }
-  @in_flight = if age < flight.ends_at { Flight { ..current, age } } else { none }
-  if current.age < flight.lands_at <= age { land(current.handful) }
-  if @is_over { sounds.award(@day.stars(@drop_count)) }
-}
-
-fn land(handful: Handful) {
-  before = copy @round.evidence
-  sounds.ring(@round.drop(handful))
-  @lesson = words.lesson(before, @round.evidence)
+fn announce(landing: Landing?) {
+  landed = landing else return
+  sounds.ring(landed.drop)
+  @lesson = words.lesson(landed.before, @game.round.evidence)
   @hint = none
-  if @is_solved and not @has_had_hint { record(@day, @drop_count) }
+  if @is_solved and not @has_had_hint { record(@game.day, @drop_count) }
 }
 
 fn record(finished: Day, drops: Size) { @saved.change(it => it.enter(finished, drops)) }

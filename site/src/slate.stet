@@ -12,13 +12,13 @@ const stroke_length = 9.0
 // A zigzag runs this much of a space beyond its first coin and its last.
 const overhang = 0.3
 
-live coin_count = shop.day.coin_count
+live coin_count = shop.game.day.coin_count
 live radius = geometry.slate_radius(@coin_count) - 3.0
 
 pub view Slate() {
   <g
     class="slate"
-    transform="rotate({(geometry.laps(shop.track) * 360.0).to_fixed(2)} {hub.text()})"
+    transform="rotate({(geometry.laps(shop.game.track) * 360.0).to_fixed(2)} {hub.text()})"
   >
     <Stone/>
     <Clues/>
@@ -34,7 +34,7 @@ view Stone() {
 }
 
 view Clues() {
-  live chalked = open_clues(shop.round.evidence.drops, shop.marks)
+  live chalked = open_clues(shop.game.round.evidence.drops, shop.marks)
   live lane_count = (@chalked.map(clue => clue.lane).max() else 0) + 1
   live lane_width = min(widest_lane, room_for_lanes / F64(@lane_count))
 

@@ -28,7 +28,7 @@ action choose(day: Day) {
 pub view Week(...nav) {
   <nav aria-label="Days of the week" ...>
     for day in Day.all {
-      <button class="plain day" aria-current={day == shop.day} on.click={choose(day)}>
+      <button class="plain day" aria-current={day == shop.game.day} on.click={choose(day)}>
         <strong>{day.title}</strong>
         <small>
           "{day.fake_count.with_noun("fake", "fakes")} in {day.coin_count} · par {day.par}"
@@ -51,9 +51,9 @@ view Best(drops: Size, stars: Size) {
 // These take the place of the trap's button when a day is over.
 pub view NextSteps() {
   <div class="next-steps">
-    <button on.click={shop.start(shop.day)}>"{shop.day.title} again"</button>
-    <button class="primary" autofocus on.click={shop.start(shop.day.next() else :monday)}>
-      if shop.day.next() is some(next) { "On to {next.title}" } else { "Start a new week" }
+    <button on.click={shop.start(shop.game.day)}>"{shop.game.day.title} again"</button>
+    <button class="primary" autofocus on.click={shop.start(shop.game.day.next() else :monday)}>
+      if shop.game.day.next() is some(next) { "On to {next.title}" } else { "Start a new week" }
     </button>
   </div>
 }

@@ -1,0 +1,120 @@
+// One day's play. The purse, its track and the handful in the air are kept together here, so that
+// claims can follow a handful from the trap to the counter.
+import ./days { Day }
+import ./evidence { Drop, Evidence }
+import ./flight { Flight, ends_at, lands_at, leaves_at }
+import ./handful { Handful }
+import ./round { Round }
+import ./track { Track }
+
+pub type Game {
+  pub readonly day: Day,
+  pub readonly round: Round,
+  pub readonly track: Track,
+  pub readonly in_flight: Flight?,
+}
+  // The purse is the one that the day states, and the track and each handful have as many coins.
+  claim @round.evidence.coin_count == @day.coin_count
+  claim @round.evidence.fake_count == @day.fake_count
+  claim @track.coin_count == @day.coin_count
+  claim if @in_flight is some(current) { current.handful.coin_count == @day.coin_count }
+  claim every drop in @round.evidence.drops { drop.handful.coin_count == @day.coin_count }
+  // The trap is shut while a handful falls, so the next one can't take its place.
+  claim if @track.is_open() { @falling() is none }
+  // The fakes never change.
+  claim every method {
+    @day == old @day and @round.layout() == (old self).round.layout()
+  }
+  // Only `close_trap` adds a handful. Nothing loses one, alters it, or lands it twice.
+  claim every method except [close_trap] { @released() == (old self).released() }
+
+// A drop that has just landed, and what was known before it did.
+pub data Landing { drop: Drop, before: Evidence }
+
+pub spec fn Game.falling(self) -> Handful? {
+  if @in_flight is some(current) and current.age < lands_at { current.handful } else { none }
+}
+
+// The handfuls that have landed, and then any that's still falling.
+pub spec fn Game.released(self) -> [Handful] {
+  landed = @round.evidence.drops.map(drop => drop.handful)
+  if @falling() is some(handful) { landed + [handful] } else { landed }
+}
+
+// The results are those of `earlier`, and then this landing's, if there was one.
+pub spec fn Game.follows(self, earlier: Game, landing: Landing?) -> Bool {
+  known = earlier.round.evidence
+  if landing is some(landed) {
+    landed.before == known and @round.evidence.drops == known.drops + [landed.drop]
+  } else {
+    @round.evidence.drops == known.drops
+  }
+}
+
+pub fn Game.new(day: Day, seed: Int) -> Game {
+  claim result.day == day and result.released().is_empty() and not result.track.is_open()
+
+  round = Round.deal(day.coin_count, day.fake_count, seed)
+  Game { day, round, track: Track(day.coin_count), in_flight: none }
+}
+
+// Coins that are still on the counter hurry back, so that the player never has to wait for them.
+pub fn Game.open_trap(edit self) -> Landing? {
+  claim @follows(old self, result) and @falling() is none
+  claim @track.is_open() == (old @track.is_open() or not @round.is_solved())
+  claim @track.caught() == old @track.caught()
+
+  landing = @fly_until(leaves_at)
+  if not @round.is_solved() { @track.open() }
+  landing
+}
+
+// Lets the handful fall. A trap that caught nothing costs no drop.
+pub fn Game.close_trap(edit self) {
+  claim if old @track.caught() is some(handful) {
+    @released() == (old self).released() + [handful]
+  } else {
+    @released() == (old self).released()
+  }
+
+  claim @follows(old self, none) and not @track.is_open()
+
+  if @track.caught() is some(handful) { @in_flight = Flight { handful } }
+  @track.close()
+}
+
+pub fn Game.put_back(edit self) {
+  claim @follows(old self, none) and not @track.is_open()
+
+  @track.close()
+}
+
+pub fn Game.land_now(edit self) -> Landing? {
+  claim @follows(old self, result) and @falling() is none
+
+  @fly_until(lands_at)
+}
+
+// `speed` is the distance that the track rolls each millisecond.
+pub fn Game.advance(edit self, milliseconds: Size, speed: Size) -> Landing? {
+  claim @follows(old self, result)
+  claim @track.distance == old @track.distance + milliseconds * speed
+  claim @track.opened_at == old @track.opened_at
+
+  // A handful can't hang in the air. It has landed, or else it's this much nearer to landing.
+  claim if @falling() is not none {
+    old @in_flight is some(was) and @in_flight is some(now) and now.age == was.age + milliseconds
+  }
+
+  @track.roll(milliseconds * speed)
+  @fly_until((try @in_flight).age + milliseconds)
+}
+
+fn Game.fly_until(edit self, age: Size) -> Landing? {
+  current = try @in_flight
+  if age <= current.age { return none }
+  @in_flight = if age < ends_at { Flight { ..current, age } } else { none }
+  if not (current.age < lands_at <= age) { return none }
+  before = copy @round.evidence
+  Landing { drop: @round.drop(current.handful), before }
+}
