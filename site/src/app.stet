@@ -6,6 +6,16 @@ import ./shop
 import ./words
 import ./controls { TrapButton }
 import ./machine { Machine }
+import ./game { Game }
+import ./round { Round }
+
+// A round that's under way is only replaced once the player has agreed to give it up.
+claim before Game.give_up(_, _, _) { dialog.confirm returned true }
+
+// Coins are only dealt as the page loads, or by the buttons that choose a day.
+claim never uses Round.new except [shop.first_game, Game.move_on, Game.give_up]
+claim never uses Game.give_up except [Week]
+claim never uses Game.move_on except [Week, NextSteps]
 
 view Page() {
   <main

@@ -21,12 +21,12 @@ pub type Game {
   claim every drop in @round.evidence.drops { drop.handful.coin_count == @day.coin_count }
   // The trap is shut while a handful falls, so the next one can't take its place.
   claim if @track.is_open() { @falling() is none }
-  // The fakes never change.
-  claim every method {
+  // The fakes never change, except with a new deal.
+  claim every method except [move_on, give_up] {
     @day == old @day and @round.layout() == (old self).round.layout()
   }
-  // Only `close_trap` adds a handful. Nothing loses one, alters it, or lands it twice.
-  claim every method except [close_trap] { @released() == (old self).released() }
+  // Until then, only `close_trap` adds a handful. Nothing loses one, alters it, or lands it twice.
+  claim every method except [move_on, give_up, close_trap] { @released() == (old self).released() }
 
 // A drop that has just landed, and what was known before it did.
 pub data Landing { drop: Drop, before: Evidence }
@@ -51,11 +51,40 @@ pub spec fn Game.follows(self, earlier: Game, landing: Landing?) -> Bool {
   }
 }
 
+// Nothing that was caught, dropped or learned carries over from other coins.
+pub spec fn Game.is_fresh(self) -> Bool {
+  @round.evidence.drops.is_empty() and @in_flight is none and not @track.is_open()
+}
+
 pub fn Game.new(day: Day, seed: Int) -> Game {
-  claim result.day == day and result.released().is_empty() and not result.track.is_open()
+  claim result.day == day and result.is_fresh()
 
   round = Round.deal(day.coin_count, day.fake_count, seed)
   Game { day, round, track: Track(day.coin_count), in_flight: none }
+}
+
+// The player has heard a ring, and hasn't yet exposed every fake.
+pub fn Game.is_under_way(self) -> Bool {
+  claim result == (@round.evidence.drops.size > 0 and @round.marks().has(:unknown))
+
+  not @round.evidence.drops.is_empty() and not @round.is_solved()
+}
+
+// Deals new coins, or returns false if a round is under way.
+pub fn Game.move_on(edit self, day: Day, seed: Int) -> Bool {
+  claim result == not old @is_under_way()
+  claim if result { @day == day and @is_fresh() } else { identical(self, old self) }
+
+  if @is_under_way() { return false }
+  self = Game(day, seed)
+  true
+}
+
+// Deals new coins even in the middle of a round. app.stet claims that the player was asked first.
+pub fn Game.give_up(edit self, day: Day, seed: Int) {
+  claim @day == day and @is_fresh()
+
+  self = Game(day, seed)
 }
 
 // Coins that are still on the counter hurry back, so that the player never has to wait for them.

@@ -17,6 +17,14 @@ test "a handful lands 220 milliseconds after it's let go, and is back on the tra
   expect game.advance(1, quick) is none and game.in_flight is none
 }
 
+test "a round that's under way can be given up, but not just left" {
+  var game = with_three_falling()
+  _ = game.land_now()
+  expect not game.move_on(:friday, 1) and game.day == :monday
+  game.give_up(:friday, 1)
+  expect game.day == :friday and game.round.evidence.drops.is_empty()
+}
+
 test "a handful lands once, even if its whole flight fits in one frame" {
   var game = with_three_falling()
   expect game.advance(5000, quick) is not none and game.in_flight is none

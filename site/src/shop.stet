@@ -19,7 +19,8 @@ const longest_frame = 100
 live saved = storage.slot("ledger", Ledger())
 pub live records = @saved.value
 
-pub var game = deal(@records.first_unfinished_day())
+var has_loaded = false
+pub var game = first_game()
 
 // What the latest drop proved.
 pub var lesson = ""
@@ -41,13 +42,25 @@ pub live is_over = @is_solved and @game.in_flight is none
 pub live pace: Size = @game.day.pace(@drop_count) / (if preferences.is_slow { 2 } else { 1 })
 pub live speed: Size = @pace * spacing / 100 / 1000
 
-pub fn start(chosen: Day) {
-  @game = deal(chosen)
+// The claims in app.stet have to let this function deal, and can't say when it's called.
+fn first_game() -> Game {
+  if @has_loaded { panic("the first game has already been dealt") }
+  Game(@records.first_unfinished_day(), new_seed())
+}
+
+pub fn move_on(chosen: Day) { if @game.move_on(chosen, new_seed()) { forget_hints() } }
+
+pub fn give_up(chosen: Day) {
+  @game.give_up(chosen, new_seed())
+  forget_hints()
+}
+
+fn forget_hints() {
   @hint = none
   @has_had_hint = false
 }
 
-fn deal(chosen: Day) -> Game { Game(chosen, Random.below(1 << 48)) }
+fn new_seed() -> Int { Random.below(1 << 48) }
 
 pub fn open_trap() { announce(@game.open_trap()) }
 
@@ -63,6 +76,7 @@ pub fn ask_for_hint() {
 }
 
 task keep_rolling {
+  @has_loaded = true
   var last_frame = (await Window.next_frame()).round()
   loop {
     now = (await Window.next_frame()).round()

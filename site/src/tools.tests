@@ -13,9 +13,12 @@ test "a hint shows an even cut until the next drop" {
 }
 
 test "a hint doesn't carry over to another purse" {
+  gives_up = each(false, true)
   tab = open_shop()
+  if gives_up { _ = cut(tab, 1, 4) }
   tab.press("h")
   choose_day(tab, "Tuesday")
+  if gives_up { tab.click("Give up") }
   expect marked(tab, "hinted").is_empty()
 }
 

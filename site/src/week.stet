@@ -8,7 +8,7 @@ action choose(day: Day) {
   skip if running
 
   shop.put_back()
-  if shop.drop_count > 0 and not shop.is_solved {
+  if shop.game.is_under_way() {
     is_sure = await dialog.confirm(
       "Give up on this purse?",
       detail: "You’ll start {day.title} with new coins.",
@@ -16,9 +16,11 @@ action choose(day: Day) {
       decline: "Keep going",
     )
     if not is_sure { return }
+    shop.give_up(day)
+  } else {
+    shop.move_on(day)
   }
 
-  shop.start(day)
   Window.focus("trap")
 
   // On a phone, the list of days is below the machine.
@@ -51,8 +53,8 @@ view Best(drops: Size, stars: Size) {
 // These take the place of the trap's button when a day is over.
 pub view NextSteps() {
   <div class="next-steps">
-    <button on.click={shop.start(shop.game.day)}>"{shop.game.day.title} again"</button>
-    <button class="primary" autofocus on.click={shop.start(shop.game.day.next() else :monday)}>
+    <button on.click={shop.move_on(shop.game.day)}>"{shop.game.day.title} again"</button>
+    <button class="primary" autofocus on.click={shop.move_on(shop.game.day.next() else :monday)}>
       if shop.game.day.next() is some(next) { "On to {next.title}" } else { "Start a new week" }
     </button>
   </div>
