@@ -63,3 +63,15 @@ pub fn Round.is_solved(self) -> Bool {
 
   not @marks().has(:unknown)
 }
+
+// The sentences take their coins from `coins_marked`, and not from `Round.marks`.
+pub proof fn names_coins_truly(round: Round, coin: Size) {
+  require coin < round.evidence.coin_count
+
+  spec is_fake = round.layout()[coin]
+  claim if round.evidence.coins_marked(:fake).has(coin) { is_fake }
+  claim if round.evidence.coins_marked(:good).has(coin) { not is_fake }
+
+  // The verdict leaves no fake out.
+  claim if round.is_solved() and is_fake { round.evidence.coins_marked(:fake).has(coin) }
+}

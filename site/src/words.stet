@@ -54,6 +54,12 @@ pub fn lesson(before: Evidence, after: Evidence) -> Text {
 }
 
 fn newly_marked(before: Evidence, after: Evidence, mark: Mark) -> List<Size> {
+  require before.coin_count == after.coin_count
+  claim every coin: Size {
+    result.has(coin)
+      == (coin < after.coin_count and after.mark(coin) == mark and before.mark(coin) != mark)
+  }
+
   already = before.coins_marked(mark)
   after.coins_marked(mark).filter(coin => not already.has(coin))
 }
