@@ -48,7 +48,9 @@ fn first_game() -> Game {
   Game(@records.first_unfinished_day(), new_seed())
 }
 
-pub fn move_on(chosen: Day) { if @game.move_on(chosen, new_seed()) { forget_hints() } }
+pub fn move_on(chosen: Day) {
+  if @game.move_on(chosen, new_seed()) { forget_hints() }
+}
 
 pub fn give_up(chosen: Day) {
   @game.give_up(chosen, new_seed())
