@@ -17,6 +17,9 @@ claim never uses Round.new except [shop.first_game, Game.move_on, Game.give_up]
 claim never uses Game.give_up except [Week]
 claim never uses Game.move_on except [Week, NextSteps]
 
+// An interrupted hold can't cost a drop, since only letting go releases a handful.
+claim never uses Game.close_trap except [controls.let_go]
+
 view Page() {
   <main
     id="shop"

@@ -1,5 +1,6 @@
 import test_tabs { css, wait }
 import ./player { choose_day, cut, gather, halve_monday, marked, open_shop }
+import ./words
 
 with test_tabs
 
@@ -62,6 +63,8 @@ test "the hints win Sunday within par, and every ring and mark fits the fakes th
   for (coins, rang_false) in rings { expect rang_false == coins.any(coin => fakes.has(coin)) }
   expect exposed.all(coin => fakes.has(coin)) and not cleared.any(coin => fakes.has(coin))
   expect tab.count(css(".receipt li")) == rings.size
+  expect tab.texts(css(".news strong")) == [words.verdict(fakes.map(number => Size(number - 1)))]
+  expect tab.texts(css(".receipt dd"))[..3] == ["20 of 20", "4 of 4", "1"]
   tab.click("Start a new week")
   expect tab.texts(css(".reading")) == ["Monday"]
 }

@@ -1,0 +1,81 @@
+import test_tabs { BrowserTab, css, wait }
+import ./player { choose_day, cut, gather, open_shop }
+
+with test_tabs
+
+type Distraction = hint | change_speed | tap | look_away | read_help | keep_going
+
+fn distract(tab: BrowserTab, distraction: Distraction) {
+  match distraction {
+    :hint => tab.press("h")
+    :change_speed => tab.press("s")
+    :tap => tab.click(css("#trap"))
+    :look_away => {
+      tab.hide()
+      tab.show()
+    }
+    :read_help => {
+      tab.click("Help")
+      tab.click("Back to the counter")
+    }
+    :keep_going => {
+      choose_day(tab, "Friday")
+      tab.press("escape")
+    }
+  }
+}
+
+// The coins that each line of the till roll names.
+fn till_roll(tab: BrowserTab) -> List<Text> {
+  List.filled_by(tab.count(css(".receipt li")), line => {
+    sentence = tab.name_of(css(".receipt li:nth-child({line + 1}) svg"))
+    copy sentence.cut_text(" from ").1 else sentence
+  })
+}
+
+test "no distraction ends the round, loses a falling handful or lands it twice" {
+  distraction = each(Distraction.all)
+  tab = open_shop()
+  choose_day(tab, "Thursday")
+  _ = cut(tab, 1, 3)
+  gather(tab, 6, 2)
+  tab.key_up("space")
+
+  // The handful is falling, then on the counter, and then on its way back.
+  for _ in 0..3 {
+    distract(tab, distraction)
+    wait(700ms)
+    expect till_roll(tab) == ["coins 1–3.", "coins 6 and 7."]
+  }
+}
+
+test "only a dialog or leaving the window empties the pan, and neither ends the round" {
+  distraction = each(Distraction.all)
+  tab = open_shop()
+  choose_day(tab, "Thursday")
+  _ = cut(tab, 1, 3)
+  gather(tab, 6, 2)
+  distract(tab, distraction)
+  tab.key_up("space")
+  wait(700ms)
+  if distraction is :look_away | :read_help | :keep_going {
+    expect till_roll(tab) == ["coins 1–3."]
+  } else {
+    expect till_roll(tab) == ["coins 1–3.", "coins 6 and 7."]
+  }
+}
+
+test "a winning handful that's hurried down is still reported and recorded" {
+  hurry = each("space", "h")
+  tab = open_shop()
+  var first = 1
+  for size in [4, 2] {
+    if not cut(tab, first, size) { first += size }
+  }
+
+  gather(tab, first, 1)
+  tab.key_up("space")
+  tab.press(hurry)
+  expect tab.has_text(css(".news"), "exposes coin")
+  expect tab.texts(css(".best")) == ["best 3"]
+}
