@@ -1,5 +1,7 @@
 import test_tabs { css, open_tab, wait }
-import ./player { center_of_coin, cut, is_near, marked, open_shop, wait_for_coin }
+import ./player {
+  center_of_coin, cut, halve_monday, is_near, marked, numbers_in, open_shop, wait_for_coin,
+}
 
 with test_tabs
 
@@ -38,6 +40,26 @@ test "one half of the purse rings false and the other true, however often they'r
   first_half = cut(tab, 1, 4)
   expect cut(tab, 5, 4) != first_half
   expect cut(tab, 1, 4) == first_half
+}
+
+test "a false ring's ripple is drawn with teeth" {
+  tab = open_shop()
+  expect cut(tab, 1, 8)
+  path = numbers_in(tab.attribute(css(".ring:first-child .jagged"), "d") else "")
+  reaches = List.filled_by(path.size / 2, i => path[2 * i].hypot(path[2 * i + 1]))
+  expect reaches.size > 20
+  for i in 1..reaches.size { expect (reaches[i] - reaches[i - 1]).abs() > 30.0 }
+}
+
+test "a good coin gets a tick, a fake a cross and a crack, and a suspect neither" {
+  tab = open_shop()
+  expect tab.count(css(".seal, .crack")) == 0
+  fake = halve_monday(tab)
+  expect tab.texts(css(".coin:has(.crack)")) == ["{fake}"]
+  expect tab.count(css(".coin.good .seal path")) == 7
+
+  // A tick is one stroke, and a cross lifts the pen for a second.
+  expect tab.texts(css(".coin:has(.seal path[d*=m])")) == ["{fake}"]
 }
 
 test "the track is faster after each drop" {

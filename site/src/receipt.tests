@@ -1,5 +1,5 @@
 import test_tabs { css, role }
-import ./player { cut, numbers_in, open_shop }
+import ./player { cut, halve_monday, numbers_in, open_shop }
 
 with test_tabs
 
@@ -32,4 +32,19 @@ test "a drop is reported, counted, and drawn across its own coins" {
   expect tab.texts(css(".receipt dd")) == ["{8 - suspects} of 7", "0 of 1", "{suspects}", "1.3"]
   expect tab.count(css(".heading .unknown")) == suspects
   expect tab.texts(css(".tally .figure")) == ["0/1", "1"]
+}
+
+test "each mark heads its own coin's column, and each line keeps its own ring" {
+  tab = open_shop()
+  fake = halve_monday(tab)
+  expect tab.count(css(".heading .good")) == 7
+  middle = [30.0 * F64(fake) - 15.0]
+  expect numbers_in(tab.attribute(css(".heading .fake"), "cx") else "") == middle
+  expect numbers_in(tab.attribute(css(".heading text", text: "{fake}"), "x") else "") == middle
+
+  // Halving drops the first half of the suspects each time.
+  for line, size in [4, 2, 1] {
+    shape = if (fake - 1) % (2 * size) < size { "jagged" } else { "clean" }
+    expect tab.count(css(".receipt li:nth-child({line + 1}) .{shape}")) == size
+  }
 }

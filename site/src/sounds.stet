@@ -34,6 +34,9 @@ pub fn catch_coin(handful_size: Size) {
 }
 
 pub fn ring(drop: Drop) {
+  // A true handful is given only pure tones, and a false one only harsh ones.
+  claim before play(wave: wave) { (wave is :sine) == not drop.rang_false }
+
   if drop.rang_false {
     for note in clank_notes {
       play(:sawtooth, note, volume: 0.09, seconds: 0.3)
