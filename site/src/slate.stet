@@ -8,6 +8,7 @@ import ./shop
 const widest_lane = 22.0
 const room_for_lanes = 58.0
 const stroke_length = 9.0
+const widest_chalk = 3.5
 
 // A zigzag runs this much of a space beyond its first coin and its last.
 const overhang = 0.3
@@ -38,9 +39,16 @@ view Clues() {
   live lane_count = (@chalked.map(clue => clue.lane).max() else 0) + 1
   live lane_width = min(widest_lane, room_for_lanes / F64(@lane_count))
 
+  // A zigzag swings over half of its lane, and its chalk has to fit in the rest.
+  live chalk_width = min(widest_chalk, 0.4 * @lane_width)
+
   for index, clue in @chalked key index {
     middle = @radius - 8.0 - (F64(clue.lane) + 0.5) * @lane_width
-    <path class="clue" d={zigzag(clue.stretch, middle, @lane_width / 4.0)}/>
+    <path
+      class="clue"
+      stroke-width={@chalk_width}
+      d={zigzag(clue.stretch, middle, @lane_width / 4.0)}
+    />
   }
 }
 

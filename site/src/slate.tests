@@ -5,9 +5,7 @@ import ./player { center_of_coin, choose_day, cut, marked, numbers_in, open_shop
 with test_tabs
 
 // A zigzag as it's drawn: the coins that it runs beside, and the band round the hub that it's in.
-data Zigzag { coins: List<Int>, inner: F64, outer: F64 }
-
-const chalk_width = 3.5
+data Zigzag { coins: List<Int>, inner: F64, outer: F64, chalk_width: F64 }
 
 fn bearing(point: Point) -> F64 { (point.y - 286.0).atan2(point.x - 300.0) }
 
@@ -20,13 +18,15 @@ fn zigzags(tab: BrowserTab) -> List<Zigzag> {
   bearings = numbers.map(number => bearing(center_of_coin(tab, number)) - turn)
   var drawn = List<Zigzag>()
   for place in 1..=tab.count(css(".clue")) {
-    path = numbers_in(tab.attribute(css(".clue:nth-last-child({place})"), "d") else "")
+    clue = css(".clue:nth-last-child({place})")
+    chalk_width = numbers_in(tab.attribute(clue, "stroke-width") else "")[0]
+    path = numbers_in(tab.attribute(clue, "d") else "")
     corners = List.filled_by(path.size / 2, i => Point { x: path[2 * i], y: path[2 * i + 1] })
     coins = numbers.filter(
       number => corners.any(corner => (bearing(corner) - bearings[number - 1]).cos() > 0.998)
     )
     reaches = corners.map(from_hub).sorted()
-    drawn.push(Zigzag { coins, inner: reaches[0], outer: reaches[reaches.size - 1] })
+    drawn.push(Zigzag { coins, inner: reaches[0], outer: reaches[reaches.size - 1], chalk_width })
   }
 
   drawn
@@ -41,11 +41,11 @@ fn expect_legible(tab: BrowserTab, drawn: [Zigzag]) {
   dial_edge = numbers_in(tab.attribute(css(".enamel"), "r") else "")[0]
   slate_edge = numbers_in(tab.attribute(css(".stone"), "r") else "")[0]
   for index, one in drawn {
-    expect one.outer - one.inner > 1.0
-    expect dial_edge < one.inner - chalk_width and one.outer + chalk_width < slate_edge
+    expect one.outer - one.inner > 1.0 and one.chalk_width > 1.0
+    expect dial_edge < one.inner - one.chalk_width and one.outer + one.chalk_width < slate_edge
     for other in drawn[..index] {
       if crosses(one, other) {
-        expect max(one.inner - other.outer, other.inner - one.outer) > chalk_width
+        expect max(one.inner - other.outer, other.inner - one.outer) > one.chalk_width
       }
     }
   }
@@ -67,16 +67,16 @@ fn numbers_from(first: Int, size: Size, purse: Int) -> List<Int> {
 }
 
 // Wednesday has the smallest slate, and Sunday the largest.
-test "seven zigzags that all cross are each drawn in a lane of their own" {
+test "zigzags that all cross are each drawn in a lane of their own" {
   set_time_limit(120s)
-  (title, purse, fakes) = each(("Wednesday", 10, 2), ("Sunday", 24, 4))
+  (title, purse, fakes, zigzag_count) = each(("Wednesday", 10, 2, 10), ("Sunday", 24, 4, 7))
   tab = open_shop()
   choose_day(tab, title)
 
   // A handful that leaves out fewer coins than there are fakes rings false, whatever the deal.
   size = purse - fakes + 1
   var dropped = List<List<Int>>()
-  for first in reverse 1..=7 {
+  for first in reverse 1..=zigzag_count {
     expect cut(tab, first, size)
     dropped.push(numbers_from(first, size, purse).sorted())
   }
