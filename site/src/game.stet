@@ -120,6 +120,7 @@ pub fn Game.put_back(edit self) {
 
 pub fn Game.land_now(edit self) -> Landing? {
   claim @follows(old self, result) and @falling() is none
+  claim @track == old @track
 
   @fly_until(lands_at)
 }
