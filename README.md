@@ -21,19 +21,50 @@ A press that catches nothing costs no drop. Nor does one that's interrupted, as 
 
 ## The rules, and what's proved
 
-1. **A handful rings false exactly when it contains a fake.** This is proved for any purse and any handful, including one that runs past the last coin to the first (`Round.drop`).
-2. **A coin is marked good or fake only when the results and the stated number of fakes prove it.** It's proved that a mark agrees with every way of hiding that many fakes that fits the results, and that a coin stays unmarked only while it could still be either (`Evidence.mark`). So no fake is passed as good, and no good coin is condemned (`Round.marks`).
-3. **The fakes never change during a round.** It's proved that nothing a round can do changes them, and that a deal hides as many as it's asked to (`Round`). That the page deals only when a day is started is tested.
+**1. A handful rings false exactly when it contains a fake.** It's proved that:
 
-It's also proved that a round counts as solved exactly when every coin has its true mark, that a handful only grows at its end as the track rolls, and that entering a score keeps that day's lower one and leaves the other days alone.
+- A handful is just the coins that reached the trap while it was open, in the order that they came (`Track.caught`).
+- Letting go releases that handful, and nothing else releases one. It lands once and unaltered as time passes, unless new coins are dealt first (`Game`).
+- The purse, the track and each handful that's dropped all go by the day's number of coins (`Game`).
+- The ring is right for any purse and any handful, including one that runs past the last coin to the first (`Round.drop`).
+
+**2. A coin is marked good or fake only when the results and the stated number of fakes prove it.** It's proved that:
+
+- A mark agrees with every way of hiding that many fakes that fits the results, and a coin stays unmarked only while it could still be either (`Evidence.mark`).
+- So no fake is passed as good, and no good coin is condemned (`Round.marks`).
+- A round counts as solved exactly when every coin has its true mark (`Round.is_solved`).
+
+**3. The fakes never change during a round.** It's proved that:
+
+- A purse hides as many fakes as its day states, and no move changes them, except a new deal (`Round`, `Game`).
+- From the first ring until the purse is solved, the only move that deals is giving up, and the page makes it only after a yes in a dialog (`Game.move_on`, app.stet).
+- Apart from the first game, only the days' buttons and the two that follow a finished day can deal. The compiler checks this (app.stet).
+
+**What the player is told.** It's proved that:
+
+- The lists that the sentences are made from have just the coins that were dropped, cleared or exposed, and a solved purse's list of fakes has all of them (`Handful.coins`, `Evidence.coins_marked`, `newly_marked`, `names_coins_truly`).
+- The list that "Possible answers" and the dial count has each layout that fits exactly once (`Evidence`).
+- The dial's figure is the share of those that would ring false, to the nearest percent, except that it's never rounded to 0 or 100 (`odds_of`, `Odds.percent_false`).
+- Its words are "sure to ring true" or "sure to ring false" exactly when that's certain, so the ring never contradicts them (`is_sure_just_when_certain`).
+- Each stretch that's picked for a zigzag holds a fake, and two that share a coin get different lanes (clues.stet).
+- Entering a score keeps that day's lower one, and leaves the other days alone (`Ledger.enter`).
+- A true ring is never given a harsh tone, nor a false one a pure tone (`sounds.ring`).
+
+### Where the proofs stop
+
+- No claim says what a view draws, or which values it passes to these functions. Nor does one say that a key or a frame reaches the game.
+- The claims about the page assume Stet's experimental model of pages, and most claims cover only calls that don't panic.
+- They can't say when the first game is dealt, so `first_game` checks at run time that the page is still loading.
+- shop.stet holds the game, and no claim would stop that file from putting back an earlier copy. It keeps none.
 
 ## What's only tested
 
-- The trap catches just the coins that reach it while it's open. This is compared with a plain model.
 - Par can always be made. A test follows the hints through every layout of the fakes, on all seven days.
-- The zigzags and the marks together say exactly what the drops did, on generated rounds.
-- The dial's odds, the count of possible answers, the stars, the pace and the sentences.
-- The controls, the saving, and what the page draws, including that it shows the proved rings and marks. Page tests play whole days, interrupt gestures, and try six window sizes.
+- The zigzags and the marks together leave out nothing that the drops showed, on generated rounds.
+- Which sentence follows a drop, against a plain model, and how a list of coins is worded, by reading it back.
+- The stars, the pace, and the dial's other words.
+- The controls and the saving. Page tests play whole days, interrupt gestures, use the other controls while a handful gathers or falls, and try six window sizes.
+- What the page draws, including that it shows the proved rings, marks and odds, and that the coin at the arrow is the one that's caught. The zigzags are read back through a round of Saturday, and with up to ten crossing at once.
 
 The tests run the code for the sounds, but nobody has listened to them.
 
@@ -43,7 +74,7 @@ It's all in site/src.
 
 | Part | Files |
 |-|-|
-| The rules, which have no vars or views | handful, layouts, evidence, round, track, clues, advice, days, ledger |
+| The rules, which have no vars or views | handful, layouts, evidence, round, track, game, clues, advice, days, ledger |
 | Positions and sentences | geometry, poses, flight, words |
 | State, input and sound | shop, preferences, controls, tools, sounds |
 | Views | app, machine, slate, dial, coin, ripple, scenery, cat, receipt, week, help |
