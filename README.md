@@ -55,6 +55,7 @@ A press that catches nothing costs no drop. Nor does one that's interrupted, as 
 - No claim says what a view draws, or which values it passes to these functions. Nor does one say that a key or a frame reaches the game.
 - The claims about the page assume Stet's experimental model of pages, and most claims cover only calls that don't panic.
 - They can't say when the first game is dealt, so `first_game` checks at run time that the page is still loading.
+- A move means a method of `Game` or `Round`, including one that's added later. A plain function in their own files could go round those claims, and there's none.
 - shop.stet holds the game, and no claim would stop that file from putting back an earlier copy. It keeps none.
 
 ## What's only tested
