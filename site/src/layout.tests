@@ -1,5 +1,5 @@
-import test_tabs { css }
-import ./player { choose_day, halve_monday, open_shop }
+import test_tabs { BrowserTab, css, wait }
+import ./player { choose_day, cut, halve_monday, marked, open_shop }
 
 with test_tabs
 
@@ -21,4 +21,37 @@ test "a phone on its side shows all of the button that goes on to the next day" 
   tab.resize(568, 320)
   button = tab.bounding_box("On to Tuesday")
   expect button.x + button.width <= 568.0
+}
+
+// The page clips what spills sideways, so each part has to be measured. The sizes include both
+// sides of each change of layout, and windows that are nearly square.
+fn windows_that_do_not_fit(tab: BrowserTab) -> List<Text> {
+  var misfits = List<Text>()
+  for width in [320, 390, 480, 520, 568, 667, 800, 896, 897, 1280] {
+    for height in [300, 375, 470, 512, 513, 900] {
+      tab.resize(width, height)
+      parts = tab.bounding_boxes(css("main :is(h1, .stage, .news, .receipt, button)"))
+      is_cut_off = parts.any(part => part.x < 0.0 or part.x + part.width > F64(width))
+      is_covered = parts.any(part => parts.count(other => part.overlaps(other)) > 1)
+      spills = tab.overflows_horizontally(css("main :is(h1, .news, .receipt, button)"))
+      if is_cut_off or is_covered or spills { misfits.push("{width}x{height}") }
+    }
+  }
+
+  misfits
+}
+
+// Wednesday has the longest name, and a hint makes the verdict longer.
+test "no part is cut off or covered, in any window, from the start of a day to its end" {
+  set_time_limit(300s)
+  tab = open_shop()
+  choose_day(tab, "Wednesday")
+  var misfits = windows_that_do_not_fit(tab).map(size => "{size} at first")
+  tab.press("h")
+  while marked(tab, "unknown").first() is some(suspect) { _ = cut(tab, suspect, 1) }
+  misfits += windows_that_do_not_fit(tab).map(size => "{size} after a drop")
+  wait(2s)
+  expect tab.is_visible("Wednesday again")
+  misfits += windows_that_do_not_fit(tab).map(size => "{size} at the end")
+  expect misfits == []
 }
