@@ -27,7 +27,7 @@ h1 em { display: block; font-size: 1.75em; font-weight: 700; color: var(--gold) 
 .front {
   grid-area: front;
   display: grid;
-  grid-template-rows: 1fr auto;
+  grid-template: 1fr auto / minmax(0, 1fr);
   place-items: center;
   padding: 0.25rem 1rem 1.25rem;
   background: linear-gradient(#190c06, #2a160c 1.5rem);
@@ -58,15 +58,16 @@ h1 em { display: block; font-size: 1.75em; font-weight: 700; color: var(--gold) 
   .week { max-width: none; margin: 1.5rem 0 }
 }
 
-/* A phone on its side has the button beside the machine. */
-@media (orientation: landscape) and (max-height: 32rem) {
+/* A phone on its side has the button beside the machine, which has to leave room for it. */
+@media (orientation: landscape) and (min-width: 30rem) and (max-height: 32rem) {
   main {
-    --stage-width: calc(100svh * 600 / 780);
+    --stage-width: min(100svh * 600 / 780, 100vw - 20rem);
     grid-template:
       ". stage header ." 3rem
       ". stage front ." calc(100svh - 3rem)
       ". receipt week ." auto
       / 1fr var(--stage-width) minmax(0, 26rem) 1fr;
+    column-gap: 0.5rem;
   }
 
   header { display: flex; align-items: center; padding: 0 11.25rem 0 0 }
@@ -74,4 +75,5 @@ h1 em { display: block; font-size: 1.75em; font-weight: 700; color: var(--gold) 
   h1 em { display: inline; font-size: 1em }
   .tools { grid-area: header; align-self: center; margin: 0; z-index: 1 }
   .front { padding-bottom: 22svh; background: none; z-index: 1 }
+  .week { margin-left: 0 }
 }

@@ -31,7 +31,7 @@ fn windows_that_do_not_fit(tab: BrowserTab) -> List<Text> {
     for height in [300, 375, 470, 512, 513, 900] {
       tab.resize(width, height)
       parts = tab.bounding_boxes(css("main :is(h1, .stage, .news, .receipt, button)"))
-      is_cut_off = parts.any(part => part.x < 0.0 or part.x + part.width > F64(width))
+      is_cut_off = parts.any(part => min(part.x, part.y) < 0.0 or part.x + part.width > F64(width))
       is_covered = parts.any(part => parts.count(other => part.overlaps(other)) > 1)
       spills = tab.overflows_horizontally(css("main :is(h1, .news, .receipt, button)"))
       if is_cut_off or is_covered or spills { misfits.push("{width}x{height}") }

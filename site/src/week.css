@@ -17,7 +17,18 @@ nav { display: grid; align-content: start; gap: 0.125rem }
 .day small { color: var(--faded); font-size: 0.875rem }
 
 .next-steps { display: flex; gap: 0.75rem }
-.next-steps button { height: 3.5rem; padding-inline: min(3.5vw, 1.5rem); border-radius: 2rem; font-size: min(4.2vw, 1.15rem); font-weight: 700 }
+
+.next-steps button {
+  flex: 0 1 auto;
+  height: 3.5rem;
+  padding: 0 min(3.5vw, 1.5rem);
+  border-radius: 2rem;
+  font-size: min(4.2vw, 1.15rem);
+  font-weight: 700;
+  line-height: 1.1;
+  white-space: normal;
+}
+
 .next-steps .primary { color: var(--ink); background: linear-gradient(#ffe29a, var(--brass)) }
 
 .stars { display: flex; align-items: center; color: var(--gold) }
