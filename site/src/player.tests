@@ -75,4 +75,15 @@ pub fn halve_monday(tab: BrowserTab, then_wait: Duration = 2s) -> Int {
   first
 }
 
+// Halves Monday, and returns while the third handful is still falling.
+pub fn let_go_of_winning_handful(tab: BrowserTab) {
+  var first = 1
+  for size in [4, 2] {
+    if not cut(tab, first, size) { first += size }
+  }
+
+  gather(tab, first, 1)
+  tab.key_up("space")
+}
+
 pub fn choose_day(tab: BrowserTab, title: Str) { tab.click(css(".day", showing: title)) }

@@ -1,5 +1,5 @@
 import test_tabs { BrowserTab, css, wait }
-import ./player { choose_day, cut, gather, open_shop }
+import ./player { choose_day, cut, gather, let_go_of_winning_handful, open_shop }
 
 with test_tabs
 
@@ -68,13 +68,7 @@ test "only a dialog or leaving the window empties the pan, and neither ends the 
 test "a winning handful that's hurried down is still reported and recorded" {
   hurry = each("space", "h")
   tab = open_shop()
-  var first = 1
-  for size in [4, 2] {
-    if not cut(tab, first, size) { first += size }
-  }
-
-  gather(tab, first, 1)
-  tab.key_up("space")
+  let_go_of_winning_handful(tab)
   tab.press(hurry)
   expect tab.has_text(css(".news"), "exposes coin")
   expect tab.texts(css(".best")) == ["best 3"]

@@ -1,5 +1,7 @@
 import test_tabs { css, wait }
-import ./player { choose_day, cut, halve_monday, marked, open_shop }
+import ./player {
+  choose_day, cut, gather, halve_monday, let_go_of_winning_handful, marked, open_shop,
+}
 
 with test_tabs
 
@@ -65,6 +67,22 @@ test "a handful that's falling doesn't land in the next day's round" {
   choose_day(tab, "Friday")
   wait(2s)
   expect tab.texts(css(".tally .figure")) == ["0/2", "0"] and marked(tab, "unknown").size == 20
+}
+
+test "choosing a day while the first handful falls asks first, and the handful counts" {
+  tab = open_shop()
+  gather(tab, 1, 4)
+  tab.key_up("space")
+  choose_day(tab, "Friday")
+  tab.click("Keep going")
+  expect tab.texts(css(".tally .figure")) == ["0/1", "1"] and marked(tab, "good").size == 4
+}
+
+test "choosing a day while the winning handful falls keeps the score, and has nothing to ask" {
+  tab = open_shop()
+  let_go_of_winning_handful(tab)
+  choose_day(tab, "Friday")
+  expect tab.texts(css(".reading")) == ["Friday"] and tab.texts(css(".best")) == ["best 3"]
 }
 
 test "a best score outlasts a reload, which opens the first unfinished day" {
