@@ -12,6 +12,9 @@ import ./round { Round }
 // A round that's under way is only replaced once the player has agreed to give it up.
 claim before Game.give_up(_, _, _) { dialog.confirm returned true }
 
+// A falling handful lands before any question, since it may be the one that solves the purse.
+claim before dialog.confirm { Game.land_now called }
+
 // Coins are only dealt as the page loads, or by the buttons that choose a day.
 claim never uses Round.new except [shop.first_game, Game.move_on, Game.give_up]
 claim never uses Game.give_up except [Week]

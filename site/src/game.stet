@@ -27,6 +27,10 @@ pub type Game {
   }
   // Until then, only `close_trap` adds a handful. Nothing loses one, alters it, or lands it twice.
   claim every method except [move_on, give_up, close_trap] { @released() == (old self).released() }
+  // Not even a new deal takes a handful out of the air, unless the player gives up.
+  claim every method except [give_up] {
+    if (old self).falling() is some(handful) { @released().has(handful) }
+  }
 
 // A drop that has just landed, and what was known before it did.
 pub data Landing { drop: Drop, before: Evidence }
