@@ -67,10 +67,12 @@ pub fn Game.new(day: Day, seed: Int) -> Game {
   Game { day, round, track: Track(day.coin_count), in_flight: none }
 }
 
-// The player has heard a ring, and hasn't yet exposed every fake.
+// The player has let go of a handful, and hasn't yet exposed every fake.
 pub fn Game.is_under_way(self) -> Bool {
-  claim result == (@round.evidence.drops.size > 0 and @round.marks().has(:unknown))
+  spec is_half_solved = @round.evidence.drops.size > 0 and @round.marks().has(:unknown)
+  claim result == (@falling() is not none or is_half_solved)
 
+  if @in_flight is some(current) and current.age < lands_at { return true }
   not @round.evidence.drops.is_empty() and not @round.is_solved()
 }
 

@@ -19,7 +19,7 @@ test "a handful lands 220 milliseconds after it's let go, and is back on the tra
 
 test "a round that's under way can be given up, but not just left" {
   var game = with_three_falling()
-  _ = game.land_now()
+  if each(false, true) { _ = game.land_now() }
   expect not game.move_on(:friday, 1) and game.day == :monday
   game.give_up(:friday, 1)
   expect game.day == :friday and game.round.evidence.drops.is_empty()

@@ -70,9 +70,11 @@ pub fn close_trap() { @game.close_trap() }
 
 pub fn put_back() { @game.put_back() }
 
+pub fn land_now() { announce(@game.land_now()) }
+
 // A handful that's still falling lands first, or the hint would be out of date at once.
 pub fn ask_for_hint() {
-  announce(@game.land_now())
+  land_now()
   @hint = advice.most_even_cut(@game.round.evidence)
   if @hint is not none { @has_had_hint = true }
 }

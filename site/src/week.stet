@@ -8,6 +8,7 @@ action choose(day: Day) {
   skip if running
 
   shop.put_back()
+  shop.land_now()
   if shop.game.is_under_way() {
     is_sure = await dialog.confirm(
       "Give up on this purse?",

@@ -65,6 +65,7 @@ test "a handful that's falling doesn't land in the next day's round" {
   wait(2s)
   tab.key_up("space")
   choose_day(tab, "Friday")
+  tab.click("Give up")
   wait(2s)
   expect tab.texts(css(".tally .figure")) == ["0/2", "0"] and marked(tab, "unknown").size == 20
 }
