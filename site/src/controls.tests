@@ -127,3 +127,18 @@ test "the track doesn't leap ahead for the time that the tab was hidden" {
   wait(100ms)
   expect marked(tab, "next") == [1]
 }
+
+// While another mouse button is down, a browser sends a mouseup but no pointerup.
+fn lift_left_button_of_two(tab: BrowserTab) { tab.fire_event(css("#trap"), "mouseup") }
+
+test "letting go of the left button drops the coins, even while the right one is down" {
+  tab = open_tab("/")
+  tab.hover(css("#trap"))
+  tab.pointer_down()
+  wait_for_coin(tab, 4)
+  lift_left_button_of_two(tab)
+  wait_for_coin(tab, 6)
+  tab.pointer_up()
+  wait(500ms)
+  expect has_dropped_three(tab)
+}
