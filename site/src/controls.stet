@@ -2,9 +2,13 @@
 import ./sounds
 import ./shop
 
-type Holder = key(Text) | pointer(Int)
+type Holder = key(Text) | mouse | finger(Int)
 
-// Only the key or the finger that opened the trap can close it.
+fn holder_of(event: PointerEvent) -> Holder {
+  if event.touch or event.pen { :finger(event.id) } else { :mouse }
+}
+
+// Only whatever opened the trap can close it.
 var holder: Holder? = none
 
 fn hold(by: Holder) {
@@ -53,11 +57,13 @@ pub view TrapButton() {
     id="trap"
     class="plain"
     class.held={shop.game.track.is_open()}
-    on.pointerdown={if event.button == 0 { hold(:pointer(event.id)) }}
+    on.pointerdown={if event.button == 0 { hold(holder_of(event)) }}
     // With this handler, the button hears of a pointer that's let go outside it.
     on.pointermove={}
-    on.pointerup={let_go(:pointer(event.id))}
-    on.pointercancel={if @holder == Holder.pointer(event.id) { interrupt() }}
+    on.pointerup={let_go(holder_of(event))}
+    // A mouse sends no pointerup until all of its buttons are up.
+    on.mouseup={if event.button == 0 { let_go(:mouse) }}
+    on.pointercancel={if @holder == holder_of(event) { interrupt() }}
     on.contextmenu={event.prevent_default()}
     on.keydown.enter={hold_key(event)}
   >
