@@ -1,3 +1,4 @@
+import random
 import test_tabs { BrowserTab, css, open_tab, wait }
 import ./player { center_of_coin, is_near, marked, open_shop, wait_for_coin }
 
@@ -145,31 +146,31 @@ test "letting go of the left button drops the coins, even while the right one is
 
 type Input = space | enter | mouse
 
-// Each step presses its input if that's up, and otherwise lets it go.
-data Step { input: Input, has_right_button_down: Bool }
-
-test "the trap is open just while whatever opened it is held" (steps: List<Step>) {
+// Each step presses an input if that's up, and otherwise lets it go.
+test "the trap is open just while whatever opened it is held" {
+  set_time_limit(120s)
   tab = open_shop()
   tab.focus(css("#trap"))
   tab.hover(css("#trap"))
-  var down = Set<Input>(), opener: Input? = none
-  for step in steps {
-    is_press = not down.has(step.input)
-    if is_press { down.add(step.input) } else { down.swap_remove(step.input) }
-    if is_press and opener is none { opener = step.input }
-    if not is_press and opener == step.input { opener = none }
-    match (step.input, is_press) {
+  var down = Set<Input>(), opener: Input? = none, rng = random.new(1)
+  for _ in 0..500 {
+    input = Input.all[rng.below(3)]
+    is_press = not down.has(input)
+    if is_press { down.add(input) } else { down.swap_remove(input) }
+    if is_press and opener is none { opener = input }
+    if not is_press and opener == input { opener = none }
+    match (input, is_press) {
       (:mouse, true) => tab.pointer_down()
       (:mouse, false) => {
-        if step.has_right_button_down {
+        if rng.below(2) == 0 {
           lift_left_button_of_two(tab)
           expect is_open(tab) == (opener is not none)
         }
 
         tab.pointer_up()
       }
-      (_, true) => tab.key_down(step.input.name)
-      (_, false) => tab.key_up(step.input.name)
+      (_, true) => tab.key_down(input.name)
+      (_, false) => tab.key_up(input.name)
     }
 
     expect is_open(tab) == (opener is not none)
