@@ -8,6 +8,9 @@ import ./controls { TrapButton }
 import ./machine { Machine }
 import ./game { Game }
 import ./round { Round }
+import ./speaker { Speaker, WebAudio }
+
+with Speaker = WebAudio {}
 
 // A round that's under way is only replaced once the player has agreed to give it up.
 claim before Game.give_up(_, _, _) { dialog.confirm returned true }

@@ -1,7 +1,7 @@
 // The game's sounds, which are all synthesized. None says more than the picture does.
-import browser
 import ./evidence { Drop }
 import ./preferences
+import ./speaker { Speaker, Tone, Wave }
 
 // Any of these notes sound well together. They're a pentatonic scale, in hertz.
 const bell_notes = [1046.5, 1568.0, 1318.5, 2093.0, 1760.0, 2349.3]
@@ -9,23 +9,17 @@ const bell_notes = [1046.5, 1568.0, 1318.5, 2093.0, 1760.0, 2349.3]
 // These clash, so a false ring buzzes.
 const clank_notes = [147.0, 156.0, 221.0, 409.0]
 
-var audio: AudioContext? = none
-
 // A browser allows sound only from a click or a key press, so the controls call this.
 pub fn prepare() {
-  if @audio is none and not preferences.is_muted and window.supports("AudioContext") {
-    @audio = AudioContext()
-  }
+  if not preferences.is_muted { Speaker.prepare() }
 }
 
 // On a touch screen, sound is held back until the finger is lifted.
 pub action resume() {
   restart if running
 
-  context = @audio else return
-
   // If the browser refuses, the game goes on in silence.
-  await context.resume() catch _ { return }
+  _ = await Speaker.resume()
 }
 
 // The pitch rises as the pan fills, so that coins can be counted by ear.
@@ -59,16 +53,8 @@ fn chime(notes: [F64], gap: F64) {
   }
 }
 
-fn play(wave: OscillatorType, frequency: F64, volume: F64, seconds: F64, delay: F64 = 0.0) {
-  if preferences.is_muted { return }
-  context = @audio else return
-  start = context.current_time + delay
-  tone = OscillatorNode(context, frequency: frequency, type: wave)
-  fader = GainNode(context)
-  fader.gain.set_value_at_time(volume, start)
-  fader.gain.exponential_ramp_to_value_at_time(0.0005, start + seconds)
-  tone.connect(fader)
-  fader.connect(context.destination)
-  tone.start(start)
-  tone.stop(start + seconds)
+fn play(wave: Wave, frequency: F64, volume: F64, seconds: F64, delay: F64 = 0.0) {
+  if not preferences.is_muted {
+    Speaker.play(Tone { wave, frequency, volume, seconds, delay })
+  }
 }
