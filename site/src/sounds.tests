@@ -54,3 +54,12 @@ test "muting silences a game that has been heard" {
   expect tones_during(() => _ = let_go(tab)).is_empty()
   expect tones_during(() => _ = halve_monday(tab)).is_empty()
 }
+
+test "unmuting in the middle of a cut gets the speaker ready for its ring" {
+  tab = open_with_sound()
+  tab.press("m")
+  gather(tab, 1, 4)
+  tab.press("m")
+  _ = let_go(tab)
+  expect not Speaker.prepare.calls.is_empty()
+}
