@@ -1,12 +1,15 @@
 import test_tabs { BrowserTab, open_tab, wait }
 import ./player { gather, halve_monday, let_go }
 
-data FakeSpeaker {}
+// It fails the test if it's given a tone that the player wouldn't hear at once.
+data FakeSpeaker { is_prepared: Bool = false }
 
 FakeSpeaker is Speaker {
-  fn prepare(self) {}
+  fn prepare(edit self) { @is_prepared = true }
   fn resume(self) -> Speaker.resume { :resumed }
-  fn play(self, _tone: Tone) {}
+  fn play(self, _tone: Tone) {
+    if not @is_prepared { panic("this tone would be lost") }
+  }
 }
 
 with test_tabs, Speaker = FakeSpeaker {}
@@ -62,4 +65,20 @@ test "unmuting in the middle of a cut gets the speaker ready for its ring" {
   tab.press("m")
   _ = let_go(tab)
   expect not Speaker.prepare.calls.is_empty()
+}
+
+type Stage = before_the_cut | while_gathering | while_falling
+
+test "the next ring is heard, whenever and however the sound is turned on" {
+  (stage, by_key) = (each(Stage.all), each(false, true))
+  tab = open_with_sound()
+  tab.press("m")
+  for now in Stage.all {
+    if now == :while_gathering { gather(tab, 1, 2) }
+    if now == :while_falling { tab.key_up("space") }
+    if now != stage { continue }
+    if by_key { tab.press("m") } else { tab.click("Mute") }
+  }
+
+  expect not tones_during(() => wait(400ms)).is_empty()
 }
