@@ -22,6 +22,13 @@ pub action resume() {
   _ = await Speaker.resume()
 }
 
+// A handful may ring before the trap's button is next pressed.
+pub fn toggle_mute() {
+  preferences.toggle_sound()
+  prepare()
+  resume()
+}
+
 // The pitch rises as the pan fills, so that coins can be counted by ear.
 pub fn catch_coin(handful_size: Size) {
   play(:triangle, 620.0 + 45.0 * F64(handful_size), volume: 0.12, seconds: 0.07)

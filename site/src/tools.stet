@@ -5,6 +5,7 @@ import widgets/tooltips
 import ./help { Help }
 import ./preferences
 import ./shop
+import ./sounds
 
 table Tool | label: Str   | shortcut: Str {
   hint     | "Hint"       | "h"
@@ -27,7 +28,7 @@ fn use(tool: Tool) {
   match tool {
     :hint => shop.ask_for_hint()
     :slow => preferences.toggle_speed()
-    :mute => preferences.toggle_sound()
+    :mute => sounds.toggle_mute()
     :help => {
       shop.put_back()
       @shows_help = true
