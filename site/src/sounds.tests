@@ -2,13 +2,19 @@ import test_tabs { BrowserTab, open_tab, wait }
 import ./player { gather, halve_monday, let_go }
 
 // It fails the test if it's given a tone that the player wouldn't hear at once.
-data FakeSpeaker { is_prepared: Bool = false }
+data FakeSpeaker { is_prepared: Bool = false, is_held_back: Bool = false }
 
 FakeSpeaker is Speaker {
   fn prepare(edit self) { @is_prepared = true }
-  fn resume(self) -> Speaker.resume { :resumed }
+
+  fn resume(edit self) -> Speaker.resume {
+    @is_held_back = false
+    :resumed
+  }
+
   fn play(self, _tone: Tone) {
     if not @is_prepared { panic("this tone would be lost") }
+    if @is_held_back { panic("this tone would be saved up, and heard late") }
   }
 }
 
@@ -81,4 +87,12 @@ test "the next ring is heard, whenever and however the sound is turned on" {
   }
 
   expect not tones_during(() => wait(400ms)).is_empty()
+}
+
+// A browser holds sound back until the first touch ends.
+test "a first touch saves up no ticks" with Speaker = FakeSpeaker { is_held_back: true } {
+  tab = open_with_sound()
+  expect tones_during(() => gather(tab, 1, 6)).is_empty()
+  expect not tones_during(() => _ = let_go(tab)).is_empty()
+  expect tones_during(() => gather(tab, 1, 2)).size == 2
 }
