@@ -9,6 +9,7 @@ import ./machine { Machine }
 import ./game { Game }
 import ./round { Round }
 import ./speaker { Speaker, WebAudio }
+import ./sounds
 
 with Speaker = WebAudio {}
 
@@ -25,6 +26,9 @@ claim never uses Game.move_on except [Week, NextSteps]
 
 // An interrupted hold can't cost a drop, since only letting go releases a handful.
 claim never uses Game.close_trap except [controls.let_go]
+
+// Every tone is subject to the claims on `sounds.play`.
+claim never uses Speaker.play except [sounds.play]
 
 view Page() {
   <main

@@ -12,6 +12,8 @@ FakeSpeaker is Speaker {
     :resumed
   }
 
+  fn is_running(self) -> Bool { @is_prepared and not @is_held_back }
+
   fn play(self, _tone: Tone) {
     if not @is_prepared { panic("this tone would be lost") }
     if @is_held_back { panic("this tone would be saved up, and heard late") }

@@ -9,6 +9,7 @@ pub data Tone { wave: Wave, frequency: F64, volume: F64, seconds: F64, delay: F6
 pub port Speaker {
   prepare()
   resume() within forever -> resumed | refused
+  is_running() -> Bool
   play(tone: Tone)
 }
 
@@ -26,6 +27,8 @@ pub WebAudio is Speaker {
     await context.resume() catch _ { return :refused }
     :resumed
   }
+
+  fn is_running(self) -> Bool { speaker.audio is some(context) and context.state is :running }
 
   fn play(self, tone: Tone) {
     context = speaker.audio else return
