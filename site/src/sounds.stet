@@ -64,7 +64,6 @@ fn play(wave: Wave, frequency: F64, volume: F64, seconds: F64, delay: F64 = 0.0)
   // A browser would save up the tones that it can't play yet, and then sound them all together.
   claim before Speaker.play(_) { last Speaker.is_running returned true }
 
-  if not preferences.is_muted {
-    Speaker.play(Tone { wave, frequency, volume, seconds, delay })
-  }
+  if preferences.is_muted or not Speaker.is_running() { return }
+  Speaker.play(Tone { wave, frequency, volume, seconds, delay })
 }

@@ -71,8 +71,7 @@ test "unmuting in the middle of a cut gets the speaker ready for its ring" {
   tab.press("m")
   gather(tab, 1, 4)
   tab.press("m")
-  _ = let_go(tab)
-  expect not Speaker.prepare.calls.is_empty()
+  expect not tones_during(() => _ = let_go(tab)).is_empty()
 }
 
 type Stage = before_the_cut | while_gathering | while_falling
