@@ -24,6 +24,13 @@ pub fn Day.pace(self, drop_count: Size) -> Size {
   min(@start_pace + drop_count * pace_added_by_drop, top_pace)
 }
 
+pub proof fn each_drop_speeds_the_track_up(day: Day, fewer: Size, more: Size) {
+  require fewer < more
+
+  claim 0 < day.pace(fewer) <= day.pace(more) <= top_pace
+  claim day.pace(more) > day.pace(fewer) or day.pace(fewer) == top_pace
+}
+
 pub fn Day.stars(self, drop_count: Size) -> Size {
   if drop_count <= @par { return 3 }
   if drop_count <= @par + spare_drops_for_two_stars { 2 } else { 1 }

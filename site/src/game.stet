@@ -27,6 +27,8 @@ pub type Game {
   }
   // Until then, only `close_trap` adds a handful. Nothing loses one, alters it, or lands it twice.
   claim every method except [move_on, give_up, close_trap] { @released() == (old self).released() }
+  // Only time moves the track, so no press makes the coins jump.
+  claim every method except [move_on, give_up, advance] { @track.distance == old @track.distance }
   // Not even a new deal takes a handful out of the air, unless the player gives up.
   claim every method except [give_up] {
     if (old self).falling() is some(handful) { @released().has(handful) }
