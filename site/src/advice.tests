@@ -27,3 +27,29 @@ test "the most even cut halves the suspects, and wastes no coins" {
 test "no cut is advised once the fakes are known" {
   expect most_even_cut(evidence_from(1, ["..x....."])) is none
 }
+
+// Tries every cut, and gives the layouts that the best could leave, and then its size.
+fn best_possible(evidence: Evidence) -> (Size, Size)? {
+  count = evidence.coin_count
+  cuts = List.filled_by(count * count, index => Handful {
+    first: index % count,
+    size: index / count + 1,
+    coin_count: count,
+  })
+
+  cuts.map(handful => merit(evidence, handful)).min()
+}
+
+fn merit(evidence: Evidence, handful: Handful) -> (Size, Size) {
+  odds = odds_of(evidence, handful)
+  (max(odds.ringing_true, odds.ringing_false), handful.size)
+}
+
+test "no cut beats the hint, whatever was dropped before" (seed: u8, cuts: List<(u8, u8)>) {
+  var round = Round.deal(7, seed % 3 + 1, seed)
+  for (first, size) in cuts {
+    _ = round.drop(Handful { first: first % 7, size: size % 7 + 1, coin_count: 7 })
+    hinted = most_even_cut(round.evidence).map(handful => merit(round.evidence, handful))
+    expect hinted == if round.is_solved() { none } else { best_possible(round.evidence) }
+  }
+}

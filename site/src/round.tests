@@ -13,3 +13,13 @@ test "halving finds one fake among eight coins in three drops" {
   expect not round.drop(Handful { first: 4, size: 1, coin_count: 8 }).rang_false
   expect round.is_solved() and round.marks().find(:fake) == 5
 }
+
+// The dial's share of the layouts is only a chance if they're all as likely.
+test "each of the 15 ways to hide two fakes in six coins is dealt about as often" {
+  var times_dealt = Map<Layout, Int>()
+  for seed in 0..6000 {
+    times_dealt.get_or_insert(Round.deal(6, 2, seed).fakes, 0) += 1
+  }
+
+  expect times_dealt.size == 15 and times_dealt.all((_, times) => 320 < times < 480)
+}
