@@ -24,7 +24,7 @@ claim never uses Round.new except [shop.first_game, Game.move_on, Game.give_up]
 claim never uses Game.give_up except [Week]
 claim never uses Game.move_on except [Week, NextSteps]
 
-// An interrupted hold can't cost a drop, since only letting go releases a handful.
+// Only `let_go` releases a handful. Which events call it is left to the tests.
 claim never uses Game.close_trap except [controls.let_go]
 
 // Every tone is subject to the claims on `sounds.play`.

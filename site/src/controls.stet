@@ -1,4 +1,5 @@
 // The one button, and the keys that stand in for it.
+import ./game { Game }
 import ./sounds
 import ./shop
 
@@ -27,6 +28,8 @@ fn let_go(by: Holder) {
 
 // The player didn't choose this moment to let go, so it costs no drop.
 fn interrupt() {
+  claim never uses Game.close_trap
+
   @holder = none
   shop.put_back()
 }

@@ -23,6 +23,16 @@ test "a hint doesn't carry over to another purse" {
   expect marked(tab, "hinted").is_empty()
 }
 
+test "a hint in a round that was given up doesn't cost the next one its record" {
+  tab = open_shop()
+  _ = cut(tab, 1, 4)
+  tab.press("h")
+  choose_day(tab, "Monday")
+  tab.click("Give up")
+  _ = halve_monday(tab)
+  expect tab.texts(css(".best")) == ["best 3"]
+}
+
 test "a hint allows for a handful that's still falling" {
   tab = open_shop()
   gather(tab, 1, 4)

@@ -1,4 +1,4 @@
-import test_tabs { css, wait }
+import test_tabs { css, open_tab, wait }
 import ./player {
   choose_day, cut, gather, halve_monday, let_go_of_winning_handful, marked, open_shop,
 }
@@ -96,6 +96,18 @@ test "a best score outlasts a reload, which opens the first unfinished day" {
     == ["Monday 1 fake in 8 · par 3 best 4", "Tuesday 1 fake in 16 · par 4"]
   expect tab.count(css(".won")) == 2 and tab.count(css(".missed")) == 1
   expect tab.texts(css(".reading")) == ["Tuesday"] and marked(tab, "unknown").size == 16
+}
+
+test "two tabs play their own rounds, and keep the better score" {
+  set_time_limit(120s)
+  slower = open_shop()
+  quicker = open_tab("/")
+  quicker.set_frame_rate(12)
+  _ = cut(slower, 1, 8)
+  _ = halve_monday(quicker)
+  expect slower.texts(css(".tally .figure")) == ["0/1", "1"]
+  _ = halve_monday(slower)
+  for tab in [slower, quicker] { expect tab.texts(css(".best")) == ["best 3"] }
 }
 
 test "a ledger that can't be read starts the week afresh" {
