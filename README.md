@@ -8,6 +8,12 @@ It's written in Stet, whose pages are experimental. It has only been tried in Ch
     stet prove --thorough
     stet test --thorough --scripts
 
+## Open questions for the owner
+
+- **Should a round outlast a reload?** Today a reload or a closed tab loses it without asking. The page could ask first, or save the round, which would put its fakes where the player can read them.
+- **Should half speed earn the same records and stars?** Today it does. It could count as a hint does.
+- **Is it enough that rule 3 partly rests on reading shop.stet?** A feature there that put back an earlier game, such as undo, could swap the fakes in mid-round and leave every claim true.
+
 ## How to play
 
 - **Hold** the button or Space to open the trap, which catches each coin that passes the arrow. **Let go** to drop them together.
@@ -24,7 +30,8 @@ A press that catches nothing costs no drop. Nor does one that's interrupted, as 
 **1. A handful rings false exactly when it contains a fake.** It's proved that:
 
 - A handful is just the coins that reached the trap while it was open, in the order that they came (`Track.caught`).
-- Letting go releases that handful, and nothing else releases one. It lands once and unaltered as time passes, unless new coins are dealt first (`Game`).
+- Closing the trap releases that handful, and no other move releases one. It lands once and unaltered as time passes, unless the player gives up first (`Game`).
+- Only time moves the track, and each drop raises the day's pace until it reaches the top one (`Game`, days.stet).
 - The purse, the track and each handful that's dropped all go by the day's number of coins (`Game`).
 - The ring is right for any purse and any handful, including one that runs past the last coin to the first (`Round.drop`).
 
@@ -37,7 +44,7 @@ A press that catches nothing costs no drop. Nor does one that's interrupted, as 
 **3. The fakes never change during a round.** It's proved that:
 
 - A purse hides as many fakes as its day states, and no move changes them, except a new deal (`Round`, `Game`).
-- From the first ring until the purse is solved, the only move that deals is giving up, and the page makes it only after a yes in a dialog (`Game.move_on`, app.stet).
+- From when the first handful is let go until the purse is solved, the only move that deals is giving up, and the page makes it only after a yes in a dialog (`Game.move_on`, app.stet).
 - Apart from the first game, only the days' buttons and the two that follow a finished day can deal. The compiler checks this (app.stet).
 
 **What the player is told.** It's proved that:
@@ -48,7 +55,7 @@ A press that catches nothing costs no drop. Nor does one that's interrupted, as 
 - Its words are "sure to ring true" or "sure to ring false" exactly when that's certain, so the ring never contradicts them (`is_sure_just_when_certain`).
 - Each stretch that's picked for a zigzag holds a fake, and two that share a coin get different lanes (clues.stet).
 - Entering a score keeps that day's lower one, and leaves the other days alone (`Ledger.enter`).
-- A true ring is never given a harsh tone, nor a false one a pure tone (`sounds.ring`).
+- A true ring is never given a harsh tone, nor a false one a pure tone (`sounds.ring`). No tone is sent unless the speaker has just said that it's running (`sounds.play`).
 
 ### Where the proofs stop
 
@@ -63,11 +70,14 @@ A press that catches nothing costs no drop. Nor does one that's interrupted, as 
 - Par can always be made. A test follows the hints through every layout of the fakes, on all seven days.
 - The zigzags and the marks together leave out nothing that the drops showed, on generated rounds.
 - Which sentence follows a drop, against a plain model, and how a list of coins is worded, by reading it back.
-- The stars, the pace, and the dial's other words.
-- The controls and the saving. Page tests play whole days, interrupt gestures, use the other controls while a handful gathers or falls, and try six window sizes.
+- That no cut is more even than the hint, on generated rounds, and that each layout of a small purse is dealt about as often.
+- The stars, the dial's other words, and that the track rolls at the day's pace.
+- The controls and the saving. Page tests play whole days, interrupt gestures, use the other controls while a handful gathers or falls, overlap the keys and the mouse, and play in two tabs at once.
+- That no part is cut off or covered, in 60 window sizes, at the start of a day, after a drop and at the end.
+- Which tones are played and when, with a fake speaker. The first touch on a touch screen has no ticks, since the browser allows no sound until it ends.
 - What the page draws, including that it shows the proved rings, marks and odds, and that the coin at the arrow is the one that's caught. The zigzags are read back through a round of Saturday, and with up to ten crossing at once.
 
-The tests run the code for the sounds, but nobody has listened to them.
+Nobody has listened to the sounds. A test can hide the tab but can't move to another window, so none checks that this too puts the coins back.
 
 ## The code
 
@@ -77,7 +87,7 @@ It's all in site/src.
 |-|-|
 | The rules, which have no vars or views | handful, layouts, evidence, round, track, game, clues, advice, days, ledger |
 | Positions and sentences | geometry, poses, flight, words |
-| State, input and sound | shop, preferences, controls, tools, sounds |
+| State, input and sound | shop, preferences, controls, tools, sounds, speaker |
 | Views | app, machine, slate, dial, coin, ripple, scenery, cat, receipt, week, help |
 
 The page uses Stet's look, icons, dialog, tooltips and shortcuts. It leaves out these parts:
