@@ -31,7 +31,7 @@ pub WebAudio is Speaker {
   fn is_running(self) -> Bool { speaker.audio is some(context) and context.state is :running }
 
   fn play(self, tone: Tone) {
-    context = speaker.audio else return
+    context = speaker.audio else panic("only a speaker that's running is given a tone")
     start = context.current_time + tone.delay
     source = OscillatorNode(context, frequency: tone.frequency, type: shape_of(tone.wave))
     fader = GainNode(context)
