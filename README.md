@@ -8,12 +8,6 @@ It's written in Stet, whose pages are experimental. It has only been tried in Ch
     stet prove --thorough
     stet test --thorough --scripts
 
-## Open questions for the owner
-
-- **Should a round outlast a reload?** Today a reload or a closed tab loses it without asking. The page could ask first, or save the round, which would put its fakes where the player can read them.
-- **Should half speed earn the same records and stars?** Today it does. It could count as a hint does.
-- **Is it enough that rule 3 partly rests on reading shop.stet?** A feature there that put back an earlier game, such as undo, could swap the fakes in mid-round and leave every claim true.
-
 ## How to play
 
 - **Hold** the button or Space to open the trap, which catches each coin that passes the arrow. **Let go** to drop them together.
@@ -23,7 +17,22 @@ It's written in Stet, whose pages are experimental. It has only been tried in Ch
 - The week runs from Monday's 1 fake in 8 coins to Sunday's 4 in 24, and any day can be chosen. Par earns three stars, up to two drops more earn two, and any other finish earns one.
 - **H** gives a hint, **S** halves the speed, **M** mutes, and **?** opens the help.
 
-A press that catches nothing costs no drop. Nor does one that's interrupted, as by leaving the window or opening a dialog. The browser keeps each day's best score, at either speed, unless you had a hint. A reload deals new coins, for the first day that has no score.
+A press that catches nothing costs no drop. Nor does one that's interrupted, as by leaving the window or opening a dialog. The browser keeps each day's best score, unless you had a hint. Half speed earns the same stars and records.
+
+### Leaving a round
+
+A round is **under way** from when its first handful is let go until the purse is solved. These must always hold:
+
+- A round that's under way only ends when you solve it or agree to leave it, in any browser that lets the page ask.
+- Until then, its fakes never change, and no drop of yours is lost or altered.
+- An interruption never costs you a drop.
+
+So while a round is under way, choosing a day asks first. Reloading, closing the tab or going to another page brings up the browser's own question. At any other time, nothing is asked.
+
+- A falling handful lands before either question. If it solves the purse, its score is kept and there's nothing to ask.
+- If you stay, you have the same round, and a hint that you had still counts. Coins that you were gathering are put back at no cost.
+- If you leave, the round is lost, since it's never saved. The next visit deals new coins, for the first day that has no score.
+- **Some browsers, chiefly on phones, may not ask.** There a reload or a closed tab loses the round without a word.
 
 ## The rules, and what's proved
 
