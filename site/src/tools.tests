@@ -93,3 +93,13 @@ test "at half speed, two coins pass in the time that four would" {
   wait(4s)
   expect marked(tab, "next") == [3] and tab.texts(css(".receipt dd"))[3] == "0.6"
 }
+
+test "half speed earns the same stars and record" {
+  tab = open_shop()
+  tab.click("Half speed")
+  _ = halve_monday(tab)
+  expect tab.attribute("Half speed", "aria-pressed") == "true"
+  expect tab.texts(css(".dial text")) == ["Par!", "3 drops"] and tab.count(css(".star.earned")) == 3
+  expect tab.texts(css(".day:has(.best)")) == ["Monday 1 fake in 8 · par 3 best 3"]
+  expect tab.count(css(".won")) == 3
+}
