@@ -3,6 +3,7 @@ import ./tools { Tools }
 import ./week { NextSteps, Week }
 import ./receipt { Receipt }
 import ./shop
+import ./vault
 import ./words
 import ./controls { TrapButton }
 import ./machine { Machine }
@@ -20,9 +21,12 @@ claim before Game.give_up(_, _, _) { dialog.confirm returned true }
 claim before dialog.confirm { Game.land_now called }
 
 // Coins are only dealt as the page loads, or by the buttons that choose a day.
-claim never uses Round.new except [shop.first_game, Game.move_on, Game.give_up]
+claim never uses Round.new except [vault.first_game, Game.move_on, Game.give_up]
 claim never uses Game.give_up except [Week]
 claim never uses Game.move_on except [Week, NextSteps]
+
+// No copy of a game can be played in place of the one in the vault.
+claim never uses Round.drop except [vault.open_trap, vault.land_now, vault.advance]
 
 // Only `let_go` releases a handful. Which events call it is left to the tests.
 claim never uses Game.close_trap except [controls.let_go]
@@ -55,8 +59,8 @@ view Page() {
 view News() {
   <p class="news" role="status">
     if shop.is_over {
-      <strong>{words.verdict(shop.game.round.evidence.coins_marked(:fake))}</strong>
-      " You took {shop.drop_count.with_noun("drop", "drops")}, and par is {shop.game.day.par}."
+      <strong>{words.verdict(vault.game.round.evidence.coins_marked(:fake))}</strong>
+      " You took {shop.drop_count.with_noun("drop", "drops")}, and par is {vault.game.day.par}."
       if shop.has_had_hint { " You had a hint, so this sets no record." }
     } else if shop.hint is some(handful) {
       <strong class="hint">"Try {words.name_coins(handful.coins())}."</strong>
@@ -67,7 +71,7 @@ view News() {
       </strong>
       " {shop.lesson}"
     } else {
-      <strong>{words.briefing(shop.game.day.coin_count, shop.game.day.fake_count)}</strong>
+      <strong>{words.briefing(vault.game.day.coin_count, vault.game.day.fake_count)}</strong>
       " Hold to gather a handful, and let go to hear it ring."
     }
   </p>

@@ -1,15 +1,16 @@
 // The shop's cat, who can't abide a false ring.
 import ./shop
+import ./vault
 
 type Mood = dozing | watching | pleased | startled
 
 fn current_mood() -> Mood {
-  if shop.game.track.is_open() { return :watching }
+  if vault.game.track.is_open() { return :watching }
   if shop.is_ringing and shop.last_drop is some(drop) {
     return if drop.rang_false { :startled } else { :pleased }
   }
 
-  if shop.game.in_flight is not none { return :watching }
+  if vault.game.in_flight is not none { return :watching }
   if shop.is_over { :pleased } else { :dozing }
 }
 

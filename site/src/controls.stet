@@ -2,6 +2,7 @@
 import ./game { Game }
 import ./sounds
 import ./shop
+import ./vault
 
 type Holder = key(Text) | mouse | finger(Int)
 
@@ -13,7 +14,7 @@ fn holder_of(event: PointerEvent) -> Holder {
 var holder: Holder? = none
 
 fn hold(by: Holder) {
-  if shop.game.track.is_open() { return }
+  if vault.game.track.is_open() { return }
   @holder = by
   sounds.prepare()
   shop.open_trap()
@@ -59,7 +60,7 @@ pub view TrapButton() {
   <button
     id="trap"
     class="plain"
-    class.held={shop.game.track.is_open()}
+    class.held={vault.game.track.is_open()}
     on.pointerdown={if event.button == 0 { hold(holder_of(event)) }}
     // With this handler, the button hears of a pointer that's let go outside it.
     on.pointermove={}
@@ -72,7 +73,7 @@ pub view TrapButton() {
   >
     if shop.caught is some(handful) {
       "Let go to drop {handful.size.with_noun("coin", "coins")}"
-    } else if shop.game.track.is_open() {
+    } else if vault.game.track.is_open() {
       "Keep holding…"
     } else {
       "Hold to open the trap"

@@ -3,6 +3,7 @@ import ./words
 import ./advice { appraisal, odds_of }
 import ./geometry { hub }
 import ./shop
+import ./vault
 
 // The needle swings this many degrees to each side.
 const swing = 80
@@ -16,7 +17,7 @@ pub view Dial() {
 
 view Gauge() {
   live chance =
-    shop.caught.map(handful => odds_of(shop.game.round.evidence, handful).percent_false())
+    shop.caught.map(handful => odds_of(vault.game.round.evidence, handful).percent_false())
 
   <path class="scale true" d="M -84.7 -14.9 A 86 86 0 0 1 -28 -81.3"/>
   <path class="scale even" d="M -23.7 -82.7 A 86 86 0 0 1 23.7 -82.7"/>
@@ -31,9 +32,9 @@ view Gauge() {
     <text class="reading" y="44">"{percent}% false"</text>
     <text y="69">{appraisal(percent)}</text>
   } else {
-    <text class="reading" y="44">{shop.game.day.title}</text>
+    <text class="reading" y="44">{vault.game.day.title}</text>
     <text y="69">
-      "{shop.game.day.fake_count.with_noun("fake", "fakes")} · par {shop.game.day.par}"
+      "{vault.game.day.fake_count.with_noun("fake", "fakes")} · par {vault.game.day.par}"
     </text>
   }
 }
@@ -43,12 +44,12 @@ view Score() {
     <g transform="translate({(star - 1) * 58} {if star == 1 { -54 } else { -32 }})">
       <path
         class="star"
-        class.earned={star < shop.game.day.stars(shop.drop_count)}
+        class.earned={star < vault.game.day.stars(shop.drop_count)}
         style.animation-delay="{star * 160}ms"
         d="M 0 -28 L 8 -11 27 -9 13 4 16 23 0 14 -16 23 -13 4 -27 -9 -8 -11 Z"
       />
     </g>
   }
-  <text class="reading" y="34">{words.against_par(shop.drop_count, shop.game.day.par)}</text>
+  <text class="reading" y="34">{words.against_par(shop.drop_count, vault.game.day.par)}</text>
   <text y="62">{shop.drop_count.with_noun("drop", "drops")}</text>
 }

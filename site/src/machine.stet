@@ -7,6 +7,7 @@ import ./geometry
 import ./poses
 import ./scenery
 import ./shop
+import ./vault
 import ./slate { Slate }
 
 pub view Machine() {
@@ -14,7 +15,7 @@ pub view Machine() {
     class="machine"
     viewBox="0 0 {geometry.width} {geometry.height}"
     role="img"
-    aria-label="{shop.game.day.coin_count} coins roll round a track, over a trap"
+    aria-label="{vault.game.day.coin_count} coins roll round a track, over a trap"
   >
     <defs><Metals/></defs>
     <scenery.Counter/>
@@ -24,7 +25,7 @@ pub view Machine() {
     <scenery.Sweets/>
     <scenery.Stand/>
     <Cat/>
-    <Tally x={50} figure="{shop.exposed_count}/{shop.game.day.fake_count}" label="exposed"/>
+    <Tally x={50} figure="{shop.exposed_count}/{vault.game.day.fake_count}" label="exposed"/>
     <Tally
       x={550}
       figure="{shop.drop_count}"
@@ -50,23 +51,23 @@ view Coins() {
     <Coin
       number={index + 1}
       mark={mark}
-      pose={poses.pose_of(index, shop.game.track, shop.speed, shop.game.in_flight)}
+      pose={poses.pose_of(index, vault.game.track, shop.speed, vault.game.in_flight)}
       is_hinted={shop.hint?.has(index) else false}
-      is_next={index == shop.game.track.next_coin()}
+      is_next={index == vault.game.track.next_coin()}
     />
   }
 }
 
 // The trap's two doors, and the pan that gathers the handful.
 view Trap() {
-  <g class="trap" class.open={shop.game.track.is_open()}>
+  <g class="trap" class.open={vault.game.track.is_open()}>
     <path class="beam" d="M 262 551 H 338 L 446 626 H 154 Z"/>
     <path class="door left" d="M 260 551 Q 280 554 299 554"/>
     <path class="door right" d="M 340 551 Q 320 554 301 554"/>
     <circle class="hinge" cx="260" cy="551" r="7"/>
     <circle class="hinge" cx="340" cy="551" r="7"/>
   </g>
-  <g class="pan" class.tipped={shop.game.in_flight is not none and not shop.game.track.is_open()}>
+  <g class="pan" class.tipped={vault.game.in_flight is not none and not vault.game.track.is_open()}>
     <path d="M 124 604 H 138 Q 138 629 160 629 M 476 604 H 462 Q 462 629 440 629"/>
     <path class="floor left" d="M 160 629 H 299"/>
     <path class="floor right" d="M 440 629 H 301"/>
@@ -75,7 +76,7 @@ view Trap() {
 
 // The open trap catches a coin as its middle passes this.
 view Arrow() {
-  live tip = geometry.on_wheel(0.0, geometry.slate_radius(shop.game.day.coin_count) + 9.0)
+  live tip = geometry.on_wheel(0.0, geometry.slate_radius(vault.game.day.coin_count) + 9.0)
 
   <path class="arrow" d="M {@tip.text()} l -11 -20 h 22 z"/>
 }

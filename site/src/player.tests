@@ -87,3 +87,25 @@ pub fn let_go_of_winning_handful(tab: BrowserTab) {
 }
 
 pub fn choose_day(tab: BrowserTab, title: Str) { tab.click(css(".day", showing: title)) }
+
+// Drops what each hint names until the purse is solved, and returns its fakes.
+pub fn solve_by_hints(tab: BrowserTab) -> List<Int> {
+  coin_count = tab.count(css(".machine .coin"))
+  while tab.is_enabled("Hint") {
+    tab.press("h")
+    coins = marked(tab, "hinted")
+    first = coins.first_where(coin => not coins.has(if coin == 1 { coin_count } else { coin - 1 }))
+    _ = cut(tab, first else panic("no hint"), coins.size)
+  }
+
+  wait(2s)
+  marked(tab, "fake")
+}
+
+// Each line names a drop's coins and its ring.
+pub fn till_roll(tab: BrowserTab) -> List<Text> {
+  List.filled_by(
+    tab.count(css(".receipt li")),
+    line => tab.name_of(css(".receipt li:nth-child({line + 1}) svg")),
+  )
+}

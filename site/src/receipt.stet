@@ -2,26 +2,27 @@
 // out flat, so that handfuls can be compared while the wheel turns.
 import ./evidence { Drop }
 import ./shop
+import ./vault
 import ./words
 
 const strip_width = 240.0
 
-live column_width = strip_width / F64(shop.game.day.coin_count)
+live column_width = strip_width / F64(vault.game.day.coin_count)
 
 fn middle_of(coin: Size) -> F64 { (F64(coin) + 0.5) * @column_width }
 
 pub view Receipt(...section) {
-  live ways = shop.game.round.evidence.possible.size
+  live ways = vault.game.round.evidence.possible.size
 
   <section class="receipt" aria-labelledby="receipt-title" ...>
-    <h2 id="receipt-title">"{shop.game.day.title}’s drops"</h2>
+    <h2 id="receipt-title">"{vault.game.day.title}’s drops"</h2>
     <Heading/>
     if shop.drop_count == 0 {
       <p class="none-yet">"None yet. Each handful is noted here."</p>
     }
     <div class="roll">
       <ol>
-        for index, drop in shop.game.round.evidence.drops key index {
+        for index, drop in vault.game.round.evidence.drops key index {
           <li><Strip drop={drop}/></li>
         }
       </ol>
@@ -29,10 +30,10 @@ pub view Receipt(...section) {
     <dl>
       <div>
         <dt>"Coins cleared"</dt>
-        <dd>"{shop.cleared_count} of {shop.game.day.coin_count - shop.game.day.fake_count}"</dd>
+        <dd>"{shop.cleared_count} of {vault.game.day.coin_count - vault.game.day.fake_count}"</dd>
       </div>
       <div>
-        <dt>"Fakes exposed"</dt><dd>"{shop.exposed_count} of {shop.game.day.fake_count}"</dd>
+        <dt>"Fakes exposed"</dt><dd>"{shop.exposed_count} of {vault.game.day.fake_count}"</dd>
       </div>
       <div><dt>"Possible answers"</dt><dd>{@ways.with_commas()}</dd></div>
       <div><dt>"Coins a second"</dt><dd>{(F64(shop.pace) / 100.0).to_fixed(1)}</dd></div>
@@ -42,7 +43,7 @@ pub view Receipt(...section) {
 
 view Heading() {
   // With many coins there's only room for every second number.
-  live numbered_every = if shop.game.day.coin_count > 16 { 2 } else { 1 }
+  live numbered_every = if vault.game.day.coin_count > 16 { 2 } else { 1 }
 
   <svg class="heading" viewBox="0 0 {strip_width} 28" aria-hidden="true">
     for coin, mark in shop.marks key coin {

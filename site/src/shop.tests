@@ -1,5 +1,7 @@
 import test_tabs { BrowserTab, css, wait }
-import ./player { choose_day, cut, gather, let_go_of_winning_handful, open_shop }
+import ./player {
+  choose_day, cut, gather, let_go_of_winning_handful, open_shop, solve_by_hints, till_roll,
+}
 
 with test_tabs
 
@@ -26,11 +28,8 @@ fn distract(tab: BrowserTab, distraction: Distraction) {
 }
 
 // The coins that each line of the till roll names.
-fn till_roll(tab: BrowserTab) -> List<Text> {
-  List.filled_by(tab.count(css(".receipt li")), line => {
-    sentence = tab.name_of(css(".receipt li:nth-child({line + 1}) svg"))
-    copy sentence.cut_text(" from ").1 else sentence
-  })
+fn coins_dropped(tab: BrowserTab) -> List<Text> {
+  till_roll(tab).map(sentence => copy sentence.cut_text(" from ").1 else sentence)
 }
 
 test "no distraction ends the round, loses a falling handful or lands it twice" {
@@ -45,7 +44,7 @@ test "no distraction ends the round, loses a falling handful or lands it twice" 
   for _ in 0..3 {
     distract(tab, distraction)
     wait(700ms)
-    expect till_roll(tab) == ["coins 1–3.", "coins 6 and 7."]
+    expect coins_dropped(tab) == ["coins 1–3.", "coins 6 and 7."]
   }
 }
 
@@ -59,9 +58,9 @@ test "only a dialog or leaving the window empties the pan, and neither ends the 
   tab.key_up("space")
   wait(700ms)
   if distraction is :look_away | :read_help | :keep_going {
-    expect till_roll(tab) == ["coins 1–3."]
+    expect coins_dropped(tab) == ["coins 1–3."]
   } else {
-    expect till_roll(tab) == ["coins 1–3.", "coins 6 and 7."]
+    expect coins_dropped(tab) == ["coins 1–3.", "coins 6 and 7."]
   }
 }
 
@@ -72,4 +71,26 @@ test "a winning handful that's hurried down is still reported and recorded" {
   tab.press(hurry)
   expect tab.has_text(css(".news"), "exposes coin")
   expect tab.texts(css(".best")) == ["best 3"]
+}
+
+test "no distraction brings back a purse that was given up, or changes the new one's fakes" {
+  set_time_limit(120s)
+  tab = open_shop()
+  choose_day(tab, "Thursday")
+  _ = cut(tab, 1, 3)
+  choose_day(tab, "Thursday")
+  tab.click("Give up")
+  rings = [cut(tab, 6, 2), cut(tab, 9, 2)]
+  roll = till_roll(tab)
+  expect coins_dropped(tab) == ["coins 6 and 7.", "coins 9 and 10."]
+  for distraction in Distraction.all {
+    distract(tab, distraction)
+    wait(700ms)
+    expect till_roll(tab) == roll
+  }
+
+  // One of the distractions halved the speed.
+  tab.press("s")
+  fakes = solve_by_hints(tab)
+  expect rings == [fakes.has(6) or fakes.has(7), fakes.has(9) or fakes.has(10)]
 }

@@ -4,6 +4,7 @@ import ./clues { open_clues }
 import ./geometry { hub }
 import ./handful { Handful }
 import ./shop
+import ./vault
 
 const widest_lane = 22.0
 const room_for_lanes = 58.0
@@ -13,13 +14,13 @@ const widest_chalk = 3.5
 // A zigzag runs this much of a space beyond its first coin and its last.
 const overhang = 0.3
 
-live coin_count = shop.game.day.coin_count
+live coin_count = vault.game.day.coin_count
 live radius = geometry.slate_radius(@coin_count) - 3.0
 
 pub view Slate() {
   <g
     class="slate"
-    transform="rotate({(geometry.laps(shop.game.track) * 360.0).to_fixed(2)} {hub.text()})"
+    transform="rotate({(geometry.laps(vault.game.track) * 360.0).to_fixed(2)} {hub.text()})"
   >
     <Stone/>
     <Clues/>
@@ -35,7 +36,7 @@ view Stone() {
 }
 
 view Clues() {
-  live chalked = open_clues(shop.game.round.evidence.drops, shop.marks)
+  live chalked = open_clues(vault.game.round.evidence.drops, shop.marks)
   live lane_count = (@chalked.map(clue => clue.lane).max() else 0) + 1
   live lane_width = min(widest_lane, room_for_lanes / F64(@lane_count))
 

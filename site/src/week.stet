@@ -2,14 +2,16 @@
 import icons { Icon }
 import widgets/dialog
 import ./days { Day }
+import ./scores
 import ./shop
+import ./vault
 
 action choose(day: Day) {
   skip if running
 
   shop.put_back()
   shop.land_now()
-  if shop.game.is_under_way() {
+  if vault.game.is_under_way() {
     is_sure = await dialog.confirm(
       "Give up on this purse?",
       detail: "You’ll start {day.title} with new coins.",
@@ -31,12 +33,14 @@ action choose(day: Day) {
 pub view Week(...nav) {
   <nav aria-label="Days of the week" ...>
     for day in Day.all {
-      <button class="plain day" aria-current={day == shop.game.day} on.click={choose(day)}>
+      <button class="plain day" aria-current={day == vault.game.day} on.click={choose(day)}>
         <strong>{day.title}</strong>
         <small>
           "{day.fake_count.with_noun("fake", "fakes")} in {day.coin_count} · par {day.par}"
         </small>
-        if shop.records.best(day) is some(drops) { <Best drops={drops} stars={day.stars(drops)}/> }
+        if scores.records.best(day) is some(drops) {
+          <Best drops={drops} stars={day.stars(drops)}/>
+        }
       </button>
     }
   </nav>
@@ -54,9 +58,9 @@ view Best(drops: Size, stars: Size) {
 // These take the place of the trap's button when a day is over.
 pub view NextSteps() {
   <div class="next-steps">
-    <button on.click={shop.move_on(shop.game.day)}>"{shop.game.day.title} again"</button>
-    <button class="primary" autofocus on.click={shop.move_on(shop.game.day.next() else :monday)}>
-      if shop.game.day.next() is some(next) { "On to {next.title}" } else { "Start a new week" }
+    <button on.click={shop.move_on(vault.game.day)}>"{vault.game.day.title} again"</button>
+    <button class="primary" autofocus on.click={shop.move_on(vault.game.day.next() else :monday)}>
+      if vault.game.day.next() is some(next) { "On to {next.title}" } else { "Start a new week" }
     </button>
   </div>
 }
