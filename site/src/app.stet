@@ -16,6 +16,7 @@ with Speaker = WebAudio {}
 
 // A round that's under way is only replaced once the player has agreed to give it up.
 claim before Game.give_up(_, _, _) { dialog.confirm returned true }
+claim never uses Game.give_up except [vault.give_up]
 
 // A falling handful lands before any question, since it may be the one that solves the purse.
 claim before dialog.confirm { Game.land_now called }

@@ -40,9 +40,11 @@ pub fn move_on(chosen: Day) {
   if vault.move_on(chosen) { forget_hints() }
 }
 
-pub fn give_up(chosen: Day) {
-  vault.give_up(chosen)
-  forget_hints()
+// Asks first, and returns false if the player would rather keep going.
+pub fn give_up(chosen: Day) -> Bool {
+  has_given_up = await vault.give_up(chosen)
+  if has_given_up { forget_hints() }
+  has_given_up
 }
 
 fn forget_hints() {

@@ -1,6 +1,7 @@
 // Holds the game that's being played. Only a var's own file can change it, so other files can make
 // these moves, but can't put another game in its place. Keep it so: nothing here assigns `game` or
 // lends it out, and each pub function makes one move. Features belong in shop.stet.
+import widgets/dialog
 import ./days { Day }
 import ./game { Game, Landing }
 import ./scores
@@ -20,7 +21,17 @@ fn new_seed() -> Int { Random.below(1 << 48) }
 
 pub fn move_on(day: Day) -> Bool { @game.move_on(day, new_seed()) }
 
-pub fn give_up(day: Day) { @game.give_up(day, new_seed()) }
+// The question is asked here, so that no caller can use a yes twice, or one to another question.
+pub fn give_up(day: Day) -> Bool {
+  is_sure = await dialog.confirm(
+    "Give up on this purse?",
+    detail: "You’ll start {day.title} with new coins.",
+    accept: "Give up",
+    decline: "Keep going",
+  )
+  if is_sure { @game.give_up(day, new_seed()) }
+  is_sure
+}
 
 pub fn open_trap() -> Landing? { @game.open_trap() }
 

@@ -1,6 +1,5 @@
 // Moving from one day to another.
 import icons { Icon }
-import widgets/dialog
 import ./days { Day }
 import ./scores
 import ./shop
@@ -12,14 +11,7 @@ action choose(day: Day) {
   shop.put_back()
   shop.land_now()
   if vault.game.is_under_way() {
-    is_sure = await dialog.confirm(
-      "Give up on this purse?",
-      detail: "You’ll start {day.title} with new coins.",
-      accept: "Give up",
-      decline: "Keep going",
-    )
-    if not is_sure { return }
-    shop.give_up(day)
+    if not await shop.give_up(day) { return }
   } else {
     shop.move_on(day)
   }
