@@ -1,4 +1,5 @@
-// The one button, and the keys that stand in for it.
+// The one button, the keys that stand in for it, and leaving the window or the page.
+import browser
 import ./game { Game }
 import ./sounds
 import ./shop
@@ -41,6 +42,21 @@ task notice_leaving {
     await Window.wait_for(["blur", "visibilitychange"])
     interrupt()
   }
+}
+
+task ask_before_leaving { window.on_beforeunload(event => ask_if_under_way(event)) }
+
+// The player may stay, so the browser's question interrupts them as any dialog does.
+fn ask_if_under_way(event: BeforeUnloadEvent) {
+  claim never uses Game.close_trap
+
+  interrupt()
+
+  // A falling handful may be the one that solves the purse, and then its score has to be kept.
+  shop.land_now()
+
+  // This is how a page has the browser ask.
+  if vault.game.is_under_way() { event.prevent_default() }
 }
 
 pub fn hold_key(event: KeyEvent) {
