@@ -54,3 +54,46 @@ test("moving to another window with Space held costs no drop", async () => {
   await letGo(tab)
   assert.deepEqual(await tillRoll(tab), roll)
 })
+
+const reload = tab => tab.run("setTimeout(() => location.reload())")
+const waysOut = {
+  reloading: reload,
+  "closing the tab": tab => tab.send("Page.close"),
+  "going to another page": tab => tab.run(`setTimeout(() => location.assign("/coin.svg"))`),
+}
+
+// Fails unless the browser asks its own question.
+async function answer(tab, wayOut, { leaves }) {
+  const asked = tab.next("Page.javascriptDialogOpening")
+  const going = wayOut(tab)
+  assert.equal((await asked).type, "beforeunload")
+  await tab.send("Page.handleJavaScriptDialog", { accept: leaves })
+  await going
+}
+
+for (const [name, wayOut] of Object.entries(waysOut)) {
+  test(`${name} asks, and staying keeps the round and empties the pan`, async () => {
+    const tab = await openThursday()
+    await cut(tab, 1, 3)
+    const [roll, cleared] = [await tillRoll(tab), await tab.texts(".machine .coin.good")]
+    assert.equal(roll.length, 1)
+    await gather(tab, 6, 2)
+    await answer(tab, wayOut, { leaves: false })
+    await letGo(tab)
+    await expectShutAndEmpty(tab)
+    assert.deepEqual(await tab.texts(".day[aria-current=true] strong"), ["Thursday"])
+    assert.deepEqual([await tillRoll(tab), await tab.texts(".machine .coin.good")], [roll, cleared])
+  })
+}
+
+test("a reload asks while the first handful falls, and it lands once", async () => {
+  const tab = await openTab()
+  await gather(tab, 1, 4)
+  await tab.space("keyUp")
+  await answer(tab, reload, { leaves: false })
+  await tab.wait(2000)
+  const roll = await tillRoll(tab)
+  const rangTrue = roll[0] === "A true ring from coins 1–4."
+  assert.deepEqual(roll, [`A ${rangTrue} ring from coins 1–4.`])
+  assert.equal((await tab.texts(".machine .coin.good")).join(), rangTrue ? "1,2,3,4" : "5,6,7,8")
+})

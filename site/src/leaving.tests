@@ -7,7 +7,7 @@ import ./player {
 with test_tabs
 
 // A test's tab always agrees to leave. A page that's kept sees just this event, so that stands in
-// for staying.
+// for staying. test/leaving.mjs gives the answer to a real Chromium.
 fn reload_and_stay(tab: BrowserTab) { tab.fire_event(css("#shop"), "beforeunload") }
 
 fn times_asked(tab: BrowserTab) -> Int { tab.browser_messages().count(it => it == "Leave site?") }
