@@ -31,8 +31,8 @@ So while a round is under way, choosing a day asks first. Reloading, closing the
 
 - A falling handful lands before either question. If it solves the purse, its score is kept and there's nothing to ask.
 - If you stay, you have the same round, and a hint that you had still counts. Coins that you were gathering are put back at no cost.
-- If you leave, the round is lost, since it's never saved. The next visit deals new coins, for the first day that has no score.
-- **Some browsers, chiefly on phones, may not ask.** There a reload or a closed tab loses the round without a word.
+- If you leave, the round is lost, since it's never saved. The next visit deals new coins, for the first day that has no score. But a browser may keep a page that you've left in memory, as Chromium does, and then its Back button resumes the round as it was.
+- **Some browsers, chiefly on phones, may not ask.** There a reload or a closed tab loses the round without a word. Chrome and Edge need version 119 or later.
 
 ## The rules, and what's proved
 
@@ -54,7 +54,14 @@ So while a round is under way, choosing a day asks first. Reloading, closing the
 
 - A purse hides as many fakes as its day states, and no move changes them, except a new deal (`Round`, `Game`).
 - From when the first handful is let go until the purse is solved, the only move that deals is giving up, and the page makes it only after a yes in a dialog (`Game.move_on`, app.stet).
-- Apart from the first game, only the days' buttons and the two that follow a finished day can deal. The compiler checks this (app.stet).
+- No move loses or alters a drop, except a new deal (`Game`).
+
+The compiler checks that there's no way round those moves:
+
+- The game is a var in vault.stet, and only a var's own file can change it. So no other file, shop.stet included, can put another game in its place, whether that's a new one, one that was given up, or an earlier copy of the same round.
+- Only `vault.give_up` can give up a purse. It asks the question itself, so its callers can't reuse a yes (app.stet).
+- Coins can only be dropped through vault.stet, so another file can't play a copy of the game instead (app.stet).
+- Apart from the first game, only the days' buttons and the two that follow a finished day can deal (app.stet).
 
 **What the player is told.** It's proved that:
 
@@ -72,7 +79,7 @@ So while a round is under way, choosing a day asks first. Reloading, closing the
 - The claims about the page assume Stet's experimental model of pages, and most claims cover only calls that don't panic.
 - They can't say when the first game is dealt, so `first_game` checks at run time that the page is still loading.
 - A move means a method of `Game` or `Round`, including one that's added later. A plain function in their own files could go round those claims, and there's none.
-- shop.stet holds the game, and no claim would stop that file from putting back an earlier copy. It keeps none.
+- **Rule 3 still rests on reading vault.stet,** which has about 40 lines and no features. No claim would stop that file from assigning another game to its var, lending the var out, or dealing twice for one yes. It does none of these, and a test checks that no control brings back a purse that was given up.
 
 ## What's only tested
 
@@ -81,22 +88,25 @@ So while a round is under way, choosing a day asks first. Reloading, closing the
 - Which sentence follows a drop, against a plain model, and how a list of coins is worded, by reading it back.
 - That no cut is more even than the hint, on generated rounds, and that each layout of a small purse is dealt about as often.
 - The stars, the dial's other words, and that the track rolls at the day's pace.
+- That the browser asks just while a round is under way, and what staying and leaving do. A page test's tab always agrees to leave, so test/leaving.mjs also stays at a real Chromium's question, after a reload, a close and a move to another page.
+- That moving to another window puts the coins back. That script sends the page the browser's blur event, in place of a real second window.
+- That half speed earns the same stars and record.
 - The controls and the saving. Page tests play whole days, interrupt gestures, use the other controls while a handful gathers or falls, overlap the keys and the mouse, and play in two tabs at once.
 - That no part is cut off or covered, in 60 window sizes, at the start of a day, after a drop and at the end.
 - Which tones are played and when, with a fake speaker. The first touch on a touch screen has no ticks, since the browser allows no sound until it ends.
 - What the page draws, including that it shows the proved rings, marks and odds, and that the coin at the arrow is the one that's caught. The zigzags are read back through a round of Saturday, and with up to ten crossing at once.
 
-Nobody has listened to the sounds. A test can hide the tab but can't move to another window, so none checks that this too puts the coins back.
+Nobody has listened to the sounds.
 
 ## The code
 
-It's all in site/src.
+It's all in site/src, apart from the script in test/, which needs Node and Chromium.
 
 | Part | Files |
 |-|-|
 | The rules, which have no vars or views | handful, layouts, evidence, round, track, game, clues, advice, days, ledger |
 | Positions and sentences | geometry, poses, flight, words |
-| State, input and sound | shop, preferences, controls, tools, sounds, speaker |
+| State, input and sound | vault, shop, scores, preferences, controls, tools, sounds, speaker |
 | Views | app, machine, slate, dial, coin, ripple, scenery, cat, receipt, week, help |
 
 The page uses Stet's look, icons, dialog, tooltips and shortcuts. It leaves out these parts:
@@ -105,3 +115,4 @@ The page uses Stet's look, icons, dialog, tooltips and shortcuts. It leaves out 
 - **tabs,** since their arrow keys select at once, and choosing a day gives up the round.
 - **toasts,** since a result has to stay beside the button until the next drop.
 - **shortcuts,** for Space alone, since it doesn't hear a key being let go.
+- **router.ask_before_leaving,** since a falling handful has to land before the page knows whether to ask.
