@@ -13,7 +13,7 @@ It's written in Stet, whose pages are experimental. It has only been tried in Ch
 - **Hold** the button or Space to open the trap, which catches each coin that passes the arrow. **Let go** to drop them together.
 - A clean ripple means that all are good, and a jagged one that at least one is a fake. The coins go back to their places with all that's now proved marked on them. A chalk zigzag runs beside a stretch that still hides a fake.
 - While you hold, the dial gives the chance of a false ring. A handful tells you most near 50%.
-- Each drop speeds the track up, to at most 5.2 coins a second. There's no clock, and no way to lose.
+- Each drop speeds the track up, to at most 5.2 coins a second. There's no clock, and no way to lose an ordinary round.
 - The week runs from Monday's 1 fake in 8 coins to Sunday's 4 in 24, and any day can be chosen. Par earns three stars, up to two drops more earn two, and any other finish earns one.
 - **H** gives a hint, **S** halves the speed, **M** mutes, and **?** opens the help.
 
@@ -21,18 +21,43 @@ A press that catches nothing costs no drop. Nor does one that's interrupted, as 
 
 ### Leaving a round
 
-A round is **under way** from when its first handful is let go until the purse is solved. These must always hold:
+An ordinary round is **under way** from when its first handful is let go until the purse is solved. These must always hold:
 
 - A round that's under way only ends when you solve it or agree to leave it, in any browser that lets the page ask.
 - Until then, its fakes never change, and no drop of yours is lost or altered.
 - An interruption never costs you a drop.
 
-So while a round is under way, choosing a day asks first. Reloading, closing the tab or going to another page brings up the browser's own question. At any other time, nothing is asked.
+So while a round is under way, choosing a day or the run asks first. Reloading, closing the tab or going to another page brings up the browser's own question. At any other time nothing is asked, unless there's a run that the browser can't keep.
 
 - A falling handful lands before either question. If it solves the purse, its score is kept and there's nothing to ask.
 - If you stay, you have the same round, and a hint that you had still counts. Coins that you were gathering are put back at no cost.
-- If you leave, the round is lost, since it's never saved. The next visit deals new coins, for the first day that has no score. But a browser may keep a page that you've left in memory, as Chromium does, and then its Back button resumes the round as it was.
+- If you leave, the round is lost, since it's never saved. Unless a run is unfinished, the next visit deals new coins, for the first day that has no score. But a browser may keep a page that you've left in memory, as Chromium does, and then its Back button resumes the round as it was.
 - **Some browsers, chiefly on phones, may not ask.** There a reload or a closed tab loses the round without a word. Chrome and Edge need version 119 or later.
+
+### Runs
+
+A **run** is purse after purse on one stock of drops, from Monday to Sunday and week after week. Its score is the number of purses solved, and the best is kept as soon as it's beaten.
+
+- It starts with 5 drops. Each purse pays in more when it's dealt: its par in week 1 and one less each week after, but always at least 1. Each handful costs one when it's let go.
+- After a solved purse you choose when to go on, even with no drops left. A purse can't be skipped or dealt again.
+- The run is over when its last drop lands and leaves the purse unsolved, or when you end it, after a question. The closing accounts then take the till roll's place.
+- There are no hints or stars, and the days' best scores are left alone. Half speed is allowed.
+
+These must always hold:
+
+- Your drops left are 5, plus what the run's purses have paid, less the handfuls that you've let go in it, and never below zero.
+- No reload, other tab or other day gives a drop back, costs you one, changes a purse's fakes or revives a finished run.
+- Rings and marks are as true in a run as on any day.
+
+### Coming back to a run
+
+The browser keeps one run, and saves it as each handful is let go. While it's unfinished, the page opens on it, and a handful that was falling has landed. So leaving the page asks nothing. Nor does choosing a day, which sets the run aside.
+
+- A second tab, or a page that Back brings back, catches up before a handful can be dropped. If that happens during a press, the coins are put back at no cost.
+- **If the browser can't keep the run,** it plays on in that tab alone, the page says so, and leaving asks first, even from another day. The last copy that was saved is removed, since going back to it would return drops. So a player who leaves loses the run. Each later move tries to save it again, but never over a run that another tab has begun.
+- A kept run that can't be read is discarded with a notice, and the best scores survive. A tab whose run has gone from the browser says so, and opens an ordinary day.
+- **Nothing stops a player who reads or edits the browser's storage,** which holds the fakes and the drops.
+- A browser has no lock on its storage, and writes it to disk a little later. So it may lose a move if two tabs make one within a few milliseconds, or the latest moves if it's killed.
 
 ## The rules, and what's proved
 
