@@ -16,7 +16,7 @@ test "the dial follows the odds as coins gather, up to the whole purse" {
   expect tab.is_visible("Let go to drop 8 coins")
   tab.key_up("space")
   wait(1s)
-  expect tab.texts(css(".news")) == ["A false ring from coins 1–8. That was certain already."]
+  expect tab.texts(css(".news")) == ["A false ring from all 8 coins. That was certain already."]
 }
 
 test "the dial allows for what earlier drops have shown" {

@@ -1,5 +1,6 @@
 // Puts coins and results into sentences.
 import ./evidence { Drop, Evidence, Mark }
+import ./handful { Handful }
 
 // A list with more parts than this is given as a count, to keep a report to a line or two.
 const most_parts_listed = 4
@@ -32,8 +33,13 @@ pub fn name_coins(coins: [Size]) -> Text {
   if parts.is_empty() { "{noun} {last}" } else { "{noun} {parts.join(", ")} and {last}" }
 }
 
+fn name_handful(handful: Handful) -> Text {
+  if handful.size == handful.coin_count { return "all {handful.size} coins" }
+  name_coins(handful.coins())
+}
+
 pub fn result_of(drop: Drop) -> Text {
-  "A {if drop.rang_false { "false" } else { "true" }} ring from {name_coins(drop.handful.coins())}."
+  "A {if drop.rang_false { "false" } else { "true" }} ring from {name_handful(drop.handful)}."
 }
 
 // What a drop proved, given the evidence before it and after it.

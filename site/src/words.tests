@@ -1,5 +1,4 @@
 import ./helpers { evidence_from }
-import ./handful { Handful }
 import ./round { Round }
 
 test "coins are named by their numbers, in runs" {
@@ -59,9 +58,18 @@ test "any choice of ten coins reads back from its name, unless it's long enough 
   }
 }
 
-test "every handful of the largest purse reads back from its result, in the order that it fell" {
+test "a whole purse is called all its coins, whichever came first" {
+  coin_count = each(8, 24)
+  for first in 0..coin_count {
+    handful = Handful { first, size: coin_count, coin_count }
+    expect result_of(Drop { handful, rang_false: true })
+      == "A false ring from all {coin_count} coins."
+  }
+}
+
+test "any other handful of the largest purse reads back from its result, in the order that it fell" {
   for first in 0..24 {
-    for size in 1..=24 {
+    for size in 1..24 {
       said = result_of(Drop { handful: Handful { first, size, coin_count: 24 }, rang_false: true })
       expect coins_in(said.replace(".", "")) == List.filled_by(size, place => (first + place) % 24)
     }
