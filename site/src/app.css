@@ -34,6 +34,7 @@ h1 em { display: block; font-size: 1.75em; font-weight: 700; color: var(--gold) 
 }
 
 .news { margin: 0; font-size: 1.15rem; line-height: 1.25; text-align: center; text-wrap: balance }
+.news .range { white-space: nowrap }
 .news .true { color: var(--true-glow) }
 .news .false { color: var(--false-glow) }
 .news .hint { color: var(--hint-glow) }

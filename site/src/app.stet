@@ -60,20 +60,28 @@ view Page() {
 view News() {
   <p class="news" role="status">
     if shop.is_over {
-      <strong>{words.verdict(vault.game.round.evidence.coins_marked(:fake))}</strong>
+      <strong><Sentence text={words.verdict(vault.game.round.evidence.coins_marked(:fake))}/></strong>
       " You took {shop.drop_count.with_noun("drop", "drops")}, and par is {vault.game.day.par}."
       if shop.has_had_hint { " You had a hint, so this sets no record." }
     } else if shop.hint is some(handful) {
-      <strong class="hint">"Try {words.name_coins(handful.coins())}."</strong>
+      <strong class="hint"><Sentence text="Try {words.name_coins(handful.coins())}."/></strong>
       " With a hint, this purse sets no record."
     } else if shop.last_drop is some(drop) {
       <strong class={if drop.rang_false { "false" } else { "true" }}>
-        {words.result_of(drop)}
+        <Sentence text={words.result_of(drop)}/>
       </strong>
-      " {shop.lesson}"
+      <Sentence text=" {shop.lesson}"/>
     } else {
       <strong>{words.briefing(vault.game.day.coin_count, vault.game.day.fake_count)}</strong>
       " Hold to gather a handful, and let go to hear it ring."
     }
   </p>
+}
+
+// A browser would otherwise break a line at the dash in "16–21".
+view Sentence(text: Str) {
+  for place, word in text.split(' ').list() key place {
+    if place > 0 { " " }
+    if word.contains("–") { <span class="range">{word}</span> } else { "{word}" }
+  }
 }

@@ -55,3 +55,28 @@ test "no part is cut off or covered, in any window, from the start of a day to i
   misfits += windows_that_do_not_fit(tab).map(size => "{size} at the end")
   expect misfits == []
 }
+
+test "a range of coins stays on one line, however narrow the news is" {
+  set_time_limit(120s)
+  tab = open_shop()
+  choose_day(tab, "Sunday")
+  _ = cut(tab, 16, 6)
+  expect tab.texts(css(".news strong .range")) == ["16–21."]
+  for width in 120..=400 by 10 {
+    tab.resize(width, 660)
+    for range in tab.bounding_boxes(css(".news .range")) { expect range.height < 30.0 }
+  }
+}
+
+test "the ranges in a hint and in a lesson are kept whole too" {
+  tab = open_shop()
+  tab.press("h")
+  expect tab.texts(css(".news .range")) == ["1–4."]
+  while not cut(tab, 1, 4) {
+    choose_day(tab, "Monday")
+    tab.click("Give up")
+  }
+
+  expect tab.texts(css(".news")) == ["A false ring from coins 1–4. That clears coins 5–8."]
+  expect tab.texts(css(".news .range")) == ["1–4.", "5–8."]
+}
