@@ -60,7 +60,9 @@ view Page() {
 view News() {
   <p class="news" role="status">
     if shop.is_over {
-      <strong><Sentence text={words.verdict(vault.game.round.evidence.coins_marked(:fake))}/></strong>
+      <strong>
+        <Sentence text={words.verdict(vault.game.round.evidence.coins_marked(:fake))}/>
+      </strong>
       " You took {shop.drop_count.with_noun("drop", "drops")}, and par is {vault.game.day.par}."
       if shop.has_had_hint { " You had a hint, so this sets no record." }
     } else if shop.hint is some(handful) {

@@ -1,5 +1,6 @@
 // A run of consecutive coins, and how it rings. Coins are counted from 0 in the code, and from 1 on
 // the page.
+import json { Json }
 
 // Says of each coin on the track, in order, whether it's a fake.
 pub type Layout = List<Bool>
@@ -7,6 +8,8 @@ pub type Layout = List<Bool>
 // The track is a loop of `coin_count` coins, so a handful may run past the last to the first.
 pub data Handful { first: Size, size: Size, coin_count: Size }
   where first < coin_count and 1 <= size <= coin_count
+
+pub Handful is Json
 
 // The coin that's reached by counting this many places round the loop, from the handful's first.
 pub spec fn Handful.counting(self, places: Int) -> Int { (@first + places) % @coin_count }

@@ -1,5 +1,7 @@
+import ./advice { most_even_cut }
 import ./evidence { Drop, Evidence }
 import ./handful { Handful }
+import ./run { Run }
 
 // Builds evidence from pictures of its drops. In "..xxx." three coins rang false, and in "o....o"
 // the last and the first rang true.
@@ -22,4 +24,38 @@ pub fn handful_from(picture: Str) -> Handful {
   }
 
   Handful { first: 0, size, coin_count }
+}
+
+pub fn whole_purse(run: Run) -> Handful {
+  Handful { first: 0, size: run.day().coin_count, coin_count: run.day().coin_count }
+}
+
+// The even cuts that would solve the run's latest purse.
+pub fn winning_cuts(run: Run) -> List<Handful> {
+  var round = run.round(), cuts = List<Handful>()
+  while most_even_cut(round.evidence) is some(handful) {
+    _ = round.drop(handful)
+    cuts.push(handful)
+  }
+
+  cuts
+}
+
+// Wastes any drops that luck would have saved, and stops early if there are none left.
+pub fn take_par(edit run: Run) {
+  cuts = winning_cuts(run)
+  for handful in List.filled(run.day().par - cuts.size, whole_purse(run)) + cuts {
+    if run.can_spend() { run.spend(handful) }
+  }
+}
+
+// A run that has just been dealt this purse, having taken par on all the earlier ones.
+pub fn run_at(purse: Size) -> Run {
+  var run = Run(1)
+  for seed in 0..purse {
+    take_par(edit run)
+    expect run.go_on(seed)
+  }
+
+  run
 }

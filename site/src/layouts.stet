@@ -1,8 +1,19 @@
-// Lists all the ways to hide some fakes among some coins.
+// The ways to hide some fakes among some coins.
+import random
 import ./handful { Layout }
 
 pub fn hides(layout: [Bool], coin_count: Size, fake_count: Size) -> Bool {
   layout.size == coin_count and layout.count(is_fake => is_fake) == fake_count
+}
+
+pub fn random_layout(coin_count: Size, fake_count: Size, seed: Int) -> Layout {
+  require fake_count <= coin_count
+  claim hides(result, coin_count, fake_count)
+
+  var fakes = List.filled(fake_count, true) + List.filled(coin_count - fake_count, false)
+  var rng = random.new(seed)
+  rng.shuffle(edit fakes)
+  fakes
 }
 
 pub fn all_layouts(coin_count: Size, fake_count: Size) -> List<Layout> {

@@ -1,7 +1,7 @@
 // One purse of coins. No other file can see which are the fakes, except by dropping them.
-import random
 import ./evidence { Drop, Evidence, Mark }
 import ./handful { Handful, Layout }
+import ./layouts { random_layout }
 
 pub type Round { fakes: Layout, pub readonly evidence: Evidence }
   // The stated number of fakes and every result so far are true.
@@ -20,10 +20,7 @@ pub fn Round.deal(coin_count: Size, fake_count: Size, seed: Int) -> Round {
   claim result.evidence.coin_count == coin_count and result.evidence.fake_count == fake_count
   claim result.evidence.drops.is_empty()
 
-  var fakes = List.filled(fake_count, true) + List.filled(coin_count - fake_count, false)
-  var rng = random.new(seed)
-  rng.shuffle(edit fakes)
-  Round(fakes)
+  Round(random_layout(coin_count, fake_count, seed))
 }
 
 // Proofs in other files may speak of the fakes, though their code can't.
