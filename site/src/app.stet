@@ -9,13 +9,14 @@ import ./controls { TrapButton }
 import ./machine { Machine }
 import ./game { Game }
 import ./round { Round }
+import ./run { Run }
 import ./speaker { Speaker, WebAudio }
 import ./sounds
 
 with Speaker = WebAudio {}
 
 // A round that's under way is only replaced once the player has agreed to give it up.
-claim before Game.give_up(_, _, _) { dialog.confirm returned true }
+claim before Game.give_up(_, _) { dialog.confirm returned true }
 claim never uses Game.give_up except [vault.give_up]
 
 // A falling handful lands before any question, since it may be the one that solves the purse.
@@ -26,8 +27,10 @@ claim never uses Round.new except [vault.first_game, Game.move_on, Game.give_up]
 claim never uses Game.give_up except [Week]
 claim never uses Game.move_on except [Week, NextSteps]
 
-// No copy of a game can be played in place of the one in the vault.
-claim never uses Round.drop except [vault.open_trap, vault.land_now, vault.advance]
+// No copy of a game or a run can be played in place of the one in the vault. `Run.round` only goes
+// over the handfuls that have been paid for.
+claim never uses Round.drop except [vault.open_trap, vault.land_now, vault.advance, Run.round]
+claim never uses Run.spend except [vault.close_trap]
 
 // Only `let_go` releases a handful. Which events call it is left to the tests.
 claim never uses Game.close_trap except [controls.let_go]

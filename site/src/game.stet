@@ -1,10 +1,11 @@
-// One day's play. The purse, its track and the handful in the air are kept together here, so that
-// claims can follow a handful from the trap to the counter.
+// One day's play. The purse, its track, the handful in the air and any run that pays for it are
+// kept together here, so that claims can follow a handful from the trap to the counter.
 import ./days { Day }
 import ./evidence { Drop, Evidence }
 import ./flight { Flight, ends_at, lands_at, leaves_at }
 import ./handful { Handful }
 import ./round { Round }
+import ./run { Run }
 import ./track { Track }
 
 pub type Game {
@@ -12,6 +13,7 @@ pub type Game {
   pub readonly round: Round,
   pub readonly track: Track,
   pub readonly in_flight: Flight?,
+  pub readonly run: Run?,
 }
   // The purse is the one that the day states, and the track and each handful have as many coins.
   claim @round.evidence.coin_count == @day.coin_count
@@ -21,6 +23,13 @@ pub type Game {
   claim every drop in @round.evidence.drops { drop.handful.coin_count == @day.coin_count }
   // The trap is shut while a handful falls, so the next one can't take its place.
   claim if @track.is_open() { @falling() is none }
+  // In a run, this is its latest purse, and it has been charged for just the handfuls released.
+  claim if @run is some(run) { @day == run.day() and @round.layout() == run.layout() }
+  claim if @run is some(run) { @released() == run.handfuls }
+  // The trap is shut unless there's a drop to pay with.
+  claim if @track.is_open() { @can_pay() }
+  // Only a handful or ending the run changes it, until the next deal.
+  claim every method except [move_on, give_up, close_trap, end_run] { @run == old @run }
   // The fakes never change, except with a new deal.
   claim every method except [move_on, give_up] {
     @day == old @day and @round.layout() == (old self).round.layout()
@@ -33,6 +42,9 @@ pub type Game {
   claim every method except [give_up] {
     if (old self).falling() is some(handful) { @released().has(handful) }
   }
+
+// New coins for an ordinary round, or the purse that a run has reached.
+pub type Deal = day(Day, seed: Int) | run(Run)
 
 // A drop that has just landed, and what was known before it did.
 pub data Landing { drop: Drop, before: Evidence }
@@ -58,51 +70,62 @@ pub spec fn Game.follows(self, earlier: Game, landing: Landing?) -> Bool {
 }
 
 // Nothing that was caught, dropped or learned carries over from other coins.
-pub spec fn Game.is_fresh(self) -> Bool {
-  @round.evidence.drops.is_empty() and @in_flight is none and not @track.is_open()
+pub spec fn Game.is_fresh_from(self, deal: Deal) -> Bool {
+  @in_flight is none and not @track.is_open() and match deal {
+    :day(day, _) => @day == day and @run is none and @round.evidence.drops.is_empty()
+    :run(run) => @run == run
+  }
 }
 
-pub fn Game.new(day: Day, seed: Int) -> Game {
-  claim result.day == day and result.is_fresh()
+pub fn Game.new(deal: Deal) -> Game {
+  claim result.is_fresh_from(deal)
 
-  round = Round.deal(day.coin_count, day.fake_count, seed)
-  Game { day, round, track: Track(day.coin_count), in_flight: none }
+  (day, round) = match deal {
+    :day(chosen, seed) => (chosen, Round.deal(chosen.coin_count, chosen.fake_count, seed))
+    :run(run) => (run.day(), run.round())
+  }
+
+  run: Run? = if deal is :run(kept) { kept } else { none }
+  Game { day, round, track: Track(day.coin_count), in_flight: none, run }
 }
 
-// The player has let go of a handful, and hasn't yet exposed every fake.
+// The player has let go of a handful, and hasn't yet exposed every fake. A run's purse can be set
+// aside half solved, so that's only under way while a handful falls.
 pub fn Game.is_under_way(self) -> Bool {
   spec is_half_solved = @round.evidence.drops.size > 0 and @round.marks().has(:unknown)
-  claim result == (@falling() is not none or is_half_solved)
+  claim result == (@falling() is not none or (@run is none and is_half_solved))
 
   if @in_flight is some(current) and current.age < lands_at { return true }
-  not @round.evidence.drops.is_empty() and not @round.is_solved()
+  @run is none and not @round.evidence.drops.is_empty() and not @round.is_solved()
 }
 
-// Deals new coins, or returns false if a round is under way.
-pub fn Game.move_on(edit self, day: Day, seed: Int) -> Bool {
+// Deals other coins, or returns false if a round is under way.
+pub fn Game.move_on(edit self, deal: Deal) -> Bool {
   claim result == not old @is_under_way()
-  claim if result { @day == day and @is_fresh() } else { identical(self, old self) }
+  claim if result { @is_fresh_from(deal) } else { identical(self, old self) }
 
   if @is_under_way() { return false }
-  self = Game(day, seed)
+  self = Game(deal)
   true
 }
 
-// Deals new coins even in the middle of a round. app.stet claims that the player was asked first.
-pub fn Game.give_up(edit self, day: Day, seed: Int) {
-  claim @day == day and @is_fresh()
+// Deals even in the middle of a round. app.stet claims that the player was asked first.
+pub fn Game.give_up(edit self, deal: Deal) {
+  claim @is_fresh_from(deal)
 
-  self = Game(day, seed)
+  self = Game(deal)
 }
+
+pub fn Game.can_pay(self) -> Bool { @run?.can_spend() else true }
 
 // Coins that are still on the counter hurry back, so that the player never has to wait for them.
 pub fn Game.open_trap(edit self) -> Landing? {
   claim @follows(old self, result) and @falling() is none
-  claim @track.is_open() == (old @track.is_open() or not @round.is_solved())
+  claim @track.is_open() == (old @track.is_open() or (@can_pay() and not @round.is_solved()))
   claim @track.caught() == old @track.caught()
 
   landing = @fly_until(leaves_at)
-  if not @round.is_solved() { @track.open() }
+  if @can_pay() and not @round.is_solved() { @track.open() }
   landing
 }
 
@@ -116,8 +139,28 @@ pub fn Game.close_trap(edit self) {
 
   claim @follows(old self, none) and not @track.is_open()
 
-  if @track.caught() is some(handful) { @in_flight = Flight { handful } }
+  // In a run, a handful costs one drop, and an empty trap costs nothing.
+  claim (@run is none) == (old @run is none)
+  claim if old @run is some(was) and @run is some(now) {
+    if old @track.caught() is none { now == was } else { now.drops_left == was.drops_left - 1 }
+  }
+
+  if @track.caught() is some(handful) {
+    if edit @run is some(run) { run.spend(handful) }
+    @in_flight = Flight { handful }
+  }
+
   @track.close()
+}
+
+pub fn Game.end_run(edit self) {
+  claim @follows(old self, none) and (@run is none) == (old @run is none)
+  claim if old @run is some(was) and @run is some(now) {
+    now.is_over() and now.drops_left == was.drops_left
+  }
+
+  @track.close()
+  if edit @run is some(run) { run.end() }
 }
 
 pub fn Game.put_back(edit self) {

@@ -1,8 +1,10 @@
+import ./helpers { run_at, whole_purse }
+
 // At this speed, a coin reaches the trap every 100 milliseconds.
 const quick = 10_000
 
-fn with_three_falling() -> Game {
-  var game = Game(:monday, 0)
+fn with_three_falling(deal: Deal = :day(:monday, 0)) -> Game {
+  var game = Game(deal)
   _ = game.open_trap()
   _ = game.advance(300, quick)
   game.close_trap()
@@ -20,8 +22,8 @@ test "a handful lands 220 milliseconds after it's let go, and is back on the tra
 test "a round that's under way can be given up, but not just left" {
   var game = with_three_falling()
   if each(false, true) { _ = game.land_now() }
-  expect not game.move_on(:friday, 1) and game.day == :monday
-  game.give_up(:friday, 1)
+  expect not game.move_on(:day(:friday, 1)) and game.day == :monday
+  game.give_up(:day(:friday, 1))
   expect game.day == :friday and game.round.evidence.drops.is_empty()
 }
 
@@ -30,4 +32,42 @@ test "a handful lands once, even if its whole flight fits in one frame" {
   expect game.advance(5000, quick) is not none and game.in_flight is none
   game.close_trap()
   expect game.land_now() is none and game.round.evidence.drops.size == 1
+}
+
+test "a run pays for a handful as it's let go, and not for an empty or interrupted press" {
+  var game = with_three_falling(deal: :run(Run(1)))
+  expect game.run?.drops_left == 7 and game.round.evidence.drops.is_empty()
+  _ = game.open_trap()
+  game.close_trap()
+  _ = game.open_trap()
+  _ = game.advance(300, quick)
+  game.put_back()
+  expect game.run?.drops_left == 7 and game.round.evidence.drops.size == 1
+}
+
+test "a run's purse can be left half solved, and comes back with the same rings" {
+  var game = with_three_falling(deal: :run(run_at(3)))
+  run = copy game.run else panic("it's a run")
+  _ = game.land_now()
+  known = copy game.round.evidence
+  expect game.move_on(:day(:friday, 1)) and game.run is none
+  expect game.move_on(:run(run)) and game.day == :thursday and game.round.evidence == known
+}
+
+test "the trap stays shut from when the last drop is let go" {
+  var run = Run(1)
+  for _ in 0..7 { run.spend(whole_purse(run)) }
+  var game = with_three_falling(deal: :run(run))
+  expect game.open_trap() is not none and not game.track.is_open()
+  expect game.run?.is_over() == true
+}
+
+test "ending a run puts back the coins in the pan, and the trap stays shut" {
+  var game = Game(:run(Run(1)))
+  _ = game.open_trap()
+  _ = game.advance(300, quick)
+  game.end_run()
+  game.close_trap()
+  _ = game.open_trap()
+  expect not game.track.is_open() and game.run?.drops_left == 8
 }

@@ -12,14 +12,14 @@ pub var game = first_game()
 // The claims in app.stet have to let this function deal, and can't say when it's called.
 fn first_game() -> Game {
   if @has_loaded { panic("the first game has already been dealt") }
-  Game(scores.records.first_unfinished_day(), new_seed())
+  Game(:day(scores.records.first_unfinished_day(), new_seed()))
 }
 
 task finish_loading { @has_loaded = true }
 
 fn new_seed() -> Int { Random.below(1 << 48) }
 
-pub fn move_on(day: Day) -> Bool { @game.move_on(day, new_seed()) }
+pub fn move_on(day: Day) -> Bool { @game.move_on(:day(day, new_seed())) }
 
 // The question is asked here, so that no caller can use a yes twice, or one to another question.
 pub fn give_up(day: Day) -> Bool {
@@ -29,7 +29,7 @@ pub fn give_up(day: Day) -> Bool {
     accept: "Give up",
     decline: "Keep going",
   )
-  if is_sure { @game.give_up(day, new_seed()) }
+  if is_sure { @game.give_up(:day(day, new_seed())) }
   is_sure
 }
 
