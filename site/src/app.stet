@@ -8,6 +8,7 @@ import ./words
 import ./controls { TrapButton }
 import ./machine { Machine }
 import ./game { Game }
+import ./keeper
 import ./round { Round }
 import ./run { Run }
 import ./speaker { Speaker, WebAudio }
@@ -22,8 +23,8 @@ claim never uses Game.give_up except [vault.give_up]
 // A falling handful lands before any question, since it may be the one that solves the purse.
 claim before dialog.confirm { Game.land_now called }
 
-// Coins are only dealt as the page loads, or by the buttons that choose a day.
-claim never uses Round.new except [vault.first_game, Game.move_on, Game.give_up]
+// Coins are only dealt as the page loads, or by the buttons that choose a day or the run.
+claim never uses Round.new except [vault.first_game, Game.move_on, Game.give_up, Run.round]
 claim never uses Game.give_up except [Week]
 claim never uses Game.move_on except [Week, NextSteps]
 
@@ -31,6 +32,10 @@ claim never uses Game.move_on except [Week, NextSteps]
 // over the handfuls that have been paid for.
 claim never uses Round.drop except [vault.open_trap, vault.land_now, vault.advance, Run.round]
 claim never uses Run.spend except [vault.close_trap]
+
+// Only the vault begins a run, or says which one to keep.
+claim never uses Run.new except [vault.move_on, vault.give_up]
+claim never uses keeper.keep except [vault.keep_run]
 
 // Only `let_go` releases a handful. Which events call it is left to the tests.
 claim never uses Game.close_trap except [controls.let_go]
@@ -66,7 +71,11 @@ view News() {
       <strong>
         <Sentence text={words.verdict(vault.game.round.evidence.coins_marked(:fake))}/>
       </strong>
-      " You took {shop.drop_count.with_noun("drop", "drops")}, and par is {vault.game.day.par}."
+      if shop.run is some(run) {
+        " {words.prospects(run)}"
+      } else {
+        " You took {shop.drop_count.with_noun("drop", "drops")}, and par is {vault.game.day.par}."
+      }
       if shop.has_had_hint { " You had a hint, so this sets no record." }
     } else if shop.hint is some(handful) {
       <strong class="hint"><Sentence text="Try {words.name_coins(handful.coins())}."/></strong>

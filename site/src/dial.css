@@ -8,6 +8,7 @@
 
 text { fill: var(--ink); font-size: 20px; text-anchor: middle }
 .reading { font-size: 30px; font-weight: 700 }
+.wage { fill: var(--true-ink); font-size: 76px; font-weight: 700 }
 
 .star { fill: none; stroke: #9a6b16; stroke-width: 2; stroke-linejoin: round }
 .star.earned { fill: #eeb22e }

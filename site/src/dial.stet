@@ -1,7 +1,9 @@
-// The dial at the hub, which gives the odds of the handful in the pan, and at last the day's score.
+// The dial at the hub, which gives the odds of the handful in the pan, and at last the day's score
+// or what a run's next purse pays.
 import ./words
 import ./advice { appraisal, odds_of }
 import ./geometry { hub }
+import ./run { day_of, pay_of }
 import ./shop
 import ./vault
 
@@ -11,7 +13,13 @@ const swing = 80
 pub view Dial() {
   <g class="dial" transform="translate({hub.text()})">
     <circle class="enamel" r="113"/>
-    if shop.is_over { <Score/> } else { <Gauge/> }
+    if not shop.is_over {
+      <Gauge/>
+    } else if shop.run is some(run) {
+      <Wage purse={run.purse() + 1}/>
+    } else {
+      <Score/>
+    }
   </g>
 }
 
@@ -52,4 +60,12 @@ view Score() {
   }
   <text class="reading" y="34">{words.against_par(shop.drop_count, vault.game.day.par)}</text>
   <text y="62">{shop.drop_count.with_noun("drop", "drops")}</text>
+}
+
+view Wage(purse: Size) {
+  <text y="-46">"{day_of(purse).title} pays"</text>
+  <text class="wage" y="28">"+{pay_of(purse)}"</text>
+  <text y="62">
+    if pay_of(purse) == 1 { "drop" } else { "drops" }
+  </text>
 }

@@ -1,7 +1,7 @@
 import test_tabs { BrowserTab, css, wait }
 import ./player {
   choose_day, cut, gather, halve_monday, let_go_of_winning_handful, marked, open_shop,
-  solve_by_hints, till_roll,
+  solve_by_hints, till_roll, times_asked,
 }
 
 with test_tabs
@@ -9,8 +9,6 @@ with test_tabs
 // A test's tab always agrees to leave. A page that's kept sees just this event, so that stands in
 // for staying. test/leaving.mjs gives the answer to a real Chromium.
 fn reload_and_stay(tab: BrowserTab) { tab.fire_event(css("#shop"), "beforeunload") }
-
-fn times_asked(tab: BrowserTab) -> Int { tab.browser_messages().count(it => it == "Leave site?") }
 
 fn day_shown(tab: BrowserTab) -> List<Text> { tab.texts(css(".day[aria-current=true] strong")) }
 

@@ -11,3 +11,10 @@ test "a finished week starts again on Monday" {
   for day in Day.all { ledger.enter(day, 9) }
   expect ledger.first_unfinished_day() == :monday
 }
+
+test "the best run only rises, and a ledger from before there were runs keeps its scores" {
+  var ledger = json.decode<Ledger>(`{"fewest_drops": {"monday": 4}}`)
+  expect ledger.best_run == 0
+  for score in [2, 5, 3] { ledger.enter_run(score) }
+  expect ledger.best_run == 5 and ledger.best(:monday) == 4
+}

@@ -24,3 +24,19 @@
 
 .tally { fill: var(--faded); font-size: 21px; text-anchor: middle }
 .figure { fill: var(--paper); font-size: 46px; font-weight: 700 }
+
+.lamp { fill: none }
+.running-out .lamp { fill: var(--false-ink); stroke: var(--false-glow); stroke-width: 3 }
+.stock .tally { font-size: 20px }
+.running-out :is(.tally, .figure) { fill: #fff }
+
+.plate rect { fill: #2a160c; stroke: url(#brass); stroke-width: 3 }
+.plate text { fill: var(--gold); font-size: 29px; font-weight: 700; text-anchor: middle }
+
+@media (prefers-reduced-motion: no-preference) {
+  .running-out .lamp { animation: throb 0.9s ease-in-out infinite alternate }
+}
+
+@keyframes throb {
+  to { fill: #6e1a10 }
+}

@@ -5,17 +5,24 @@ import ./ripple { Ripple }
 import ./coin { Coin, Metals }
 import ./geometry
 import ./poses
+import ./run { Run, most_drops_in_danger }
 import ./scenery
 import ./shop
 import ./vault
 import ./slate { Slate }
+import ./words
 
 pub view Machine() {
+  // A screen reader skips the text inside a picture.
+  live stock = shop.run.map(
+    run => ". {words.standing(run, shop.score)} · {run.drops_left.with_noun("drop", "drops")} left"
+  )
+
   <svg
     class="machine"
     viewBox="0 0 {geometry.width} {geometry.height}"
     role="img"
-    aria-label="{vault.game.day.coin_count} coins roll round a track, over a trap"
+    aria-label="{vault.game.day.coin_count} coins roll round a track, over a trap{@stock else ""}"
   >
     <defs><Metals/></defs>
     <scenery.Counter/>
@@ -26,11 +33,15 @@ pub view Machine() {
     <scenery.Stand/>
     <Cat/>
     <Tally x={50} figure="{shop.exposed_count}/{vault.game.day.fake_count}" label="exposed"/>
-    <Tally
-      x={550}
-      figure="{shop.drop_count}"
-      label={if shop.drop_count == 1 { "drop" } else { "drops" }}
-    />
+    if shop.run is some(run) {
+      <Stock run={run}/>
+    } else {
+      <Tally
+        x={550}
+        figure="{shop.drop_count}"
+        label={if shop.drop_count == 1 { "drop" } else { "drops" }}
+      />
+    }
     <Slate/>
     <Dial/>
     <Trap/>
@@ -43,6 +54,22 @@ view Tally(x: Int, figure: Str, label: Str) {
   <g class="tally">
     <text class="figure" x={x} y="58">{figure}</text>
     <text x={x} y="82">{label}</text>
+  </g>
+}
+
+// How the run stands. The drops left are in the corner, and the rest is on the counter's edge.
+view Stock(run: Run) {
+  <g class="stock" class.running-out={run.drops_left <= most_drops_in_danger}>
+    <rect class="lamp" x="500" y="12" width="98" height="80" rx="12"/>
+    <Tally
+      x={549}
+      figure="{run.drops_left}"
+      label={if run.drops_left == 1 { "drop left" } else { "drops left" }}
+    />
+  </g>
+  <g class="plate">
+    <rect x="130" y="732" width="340" height="44" rx="6"/>
+    <text x="300" y="764">{words.standing(run, shop.score)}</text>
   </g>
 }
 

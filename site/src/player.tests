@@ -109,3 +109,42 @@ pub fn till_roll(tab: BrowserTab) -> List<Text> {
     line => tab.name_of(css(".receipt li:nth-child({line + 1}) svg")),
   )
 }
+
+pub fn choose_run(tab: BrowserTab) { tab.click(css(".run")) }
+
+pub fn open_run() -> BrowserTab {
+  tab = open_shop()
+  choose_run(tab)
+  tab
+}
+
+// The week, the score and the drops left, as the machine shows them. It's empty on an ordinary day.
+pub fn standing(tab: BrowserTab) -> Text {
+  tab.texts(css(".plate")).map(plate => "{plate} · {tab.texts(css(".stock text")).join(" ")}").join("")
+}
+
+pub fn day_dealt(tab: BrowserTab) -> Text {
+  tab.texts(css(".receipt h2")).join("").replace("’s drops", "")
+}
+
+// Spends drops on Monday's whole purse, which tells nothing.
+pub fn waste(tab: BrowserTab, drops: Int) {
+  for _ in 0..drops {
+    tab.key_down("space")
+    glance_until(tab, "#trap", "Let go to drop 8 coins")
+    expect let_go(tab)
+  }
+}
+
+pub fn halve_tuesday(tab: BrowserTab) {
+  var first = 1
+  for size in [8, 4, 2, 1] {
+    if not cut(tab, first, size) { first += size }
+  }
+
+  wait(2s)
+}
+
+pub fn times_asked(tab: BrowserTab) -> Int {
+  tab.browser_messages().count(it => it == "Leave site?")
+}

@@ -7,10 +7,10 @@ import ./words
 import ./evidence { Drop }
 import ./handful { Handful }
 import ./flight
-import ./days { Day }
 import ./game { Landing }
 import ./track { spacing }
-import ./vault
+import ./run { Run }
+import ./vault { Choice }
 
 // A frame that comes later than this many milliseconds moves the game on by only this much, so that
 // a stutter or a hidden tab can't sweep coins into the trap unseen.
@@ -32,22 +32,29 @@ pub live is_ringing = vault.game.in_flight is some(current) and current.age >= f
 pub live is_solved = vault.game.round.is_solved()
 pub live is_over = @is_solved and vault.game.in_flight is none
 
+// This is none in an ordinary round, even if a run has been set aside.
+pub live run: Run? = vault.game.run
+pub live score: Size = (@run?.solved.size else 0) + (if @is_solved { 1 } else { 0 })
+
 // The pace is in hundredths of a coin each second, and the speed is a distance each millisecond.
 pub live pace: Size = vault.game.day.pace(@drop_count) / (if preferences.is_slow { 2 } else { 1 })
 pub live speed: Size = @pace * spacing / 100 / 1000
 
-pub fn move_on(chosen: Day) {
-  if vault.move_on(chosen) { forget_hints() }
+pub fn move_on(chosen: Choice) {
+  if vault.move_on(chosen) { forget_purse() }
 }
 
 // Asks first, and returns false if the player would rather keep going.
-pub fn give_up(chosen: Day) -> Bool {
+pub fn give_up(chosen: Choice) -> Bool {
   has_given_up = await vault.give_up(chosen)
-  if has_given_up { forget_hints() }
+  if has_given_up { forget_purse() }
   has_given_up
 }
 
-fn forget_hints() {
+pub fn go_on() { vault.go_on() }
+
+fn forget_purse() {
+  @lesson = ""
   @hint = none
   @has_had_hint = false
 }
@@ -62,6 +69,7 @@ pub fn land_now() { announce(vault.land_now()) }
 
 // A handful that's still falling lands first, or the hint would be out of date at once.
 pub fn ask_for_hint() {
+  if @run is not none { return }
   land_now()
   @hint = advice.most_even_cut(vault.game.round.evidence)
   if @hint is not none { @has_had_hint = true }
@@ -88,5 +96,9 @@ fn announce(landing: Landing?) {
   sounds.ring(landed.drop)
   @lesson = words.lesson(landed.before, vault.game.round.evidence)
   @hint = none
-  if @is_solved and not @has_had_hint { scores.record(vault.game.day, @drop_count) }
+  if @run is not none {
+    scores.record_run(@score)
+  } else if @is_solved and not @has_had_hint {
+    scores.record(vault.game.day, @drop_count)
+  }
 }

@@ -38,7 +38,9 @@ fn use(tool: Tool) {
 
 pub view Tools(...div) {
   <div ...>
-    <ToolButton tool={:hint} disabled={shop.is_solved}><Icon name={icons.lightbulb}/></ToolButton>
+    <ToolButton tool={:hint} disabled={shop.is_solved or shop.run is not none}>
+      <Icon name={icons.lightbulb}/>
+    </ToolButton>
     <ToolButton tool={:slow} aria-pressed={preferences.is_slow}>
       <Icon name={icons.snail}/>
     </ToolButton>

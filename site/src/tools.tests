@@ -75,8 +75,9 @@ test "the hints win Sunday within par, and every ring and mark fits the fakes th
   expect tab.count(css(".receipt li")) == rings.size
   expect tab.texts(css(".news strong")) == [words.verdict(fakes.map(number => Size(number - 1)))]
   expect tab.texts(css(".receipt dd"))[..3] == ["20 of 20", "4 of 4", "1"]
-  tab.click("Start a new week")
-  expect tab.texts(css(".reading")) == ["Monday"]
+  expect tab.texts(css(".next-steps button")) == ["Sunday again", "Start a run"]
+  tab.click(css(".next-steps .primary"))
+  expect tab.texts(css(".reading")) == ["Monday"] and tab.texts(css(".stock .figure")) == ["8"]
 }
 
 test "the choice to mute is remembered" {

@@ -3,8 +3,12 @@
 // lends it out, and each pub function makes one move. Features belong in shop.stet.
 import widgets/dialog
 import ./days { Day }
-import ./game { Game, Landing }
+import ./game { Deal, Game, Landing }
+import ./keeper
+import ./run { Run }
 import ./scores
+
+pub type Choice = day(Day) | run
 
 var has_loaded = false
 pub var game = first_game()
@@ -19,23 +23,53 @@ task finish_loading { @has_loaded = true }
 
 fn new_seed() -> Int { Random.below(1 << 48) }
 
-pub fn move_on(day: Day) -> Bool { @game.move_on(:day(day, new_seed())) }
+// A new run is only begun when there's none to go back to.
+fn deal_for(choice: Choice) -> Deal {
+  match choice {
+    :day(day) => :day(day, new_seed())
+    :run => :run(keeper.unfinished else Run(new_seed()))
+  }
+}
+
+fn keep_run() {
+  if @game.run is some(run) { keeper.keep(run) }
+}
+
+pub fn move_on(choice: Choice) -> Bool {
+  has_moved = @game.move_on(deal_for(choice))
+  keep_run()
+  has_moved
+}
 
 // The question is asked here, so that no caller can use a yes twice, or one to another question.
-pub fn give_up(day: Day) -> Bool {
+pub fn give_up(choice: Choice) -> Bool {
   is_sure = await dialog.confirm(
     "Give up on this purse?",
-    detail: "You’ll start {day.title} with new coins.",
+    detail: match choice {
+      :day(day) => "You’ll start {day.title} with new coins."
+      :run if keeper.unfinished is none => "You’ll start a run."
+      :run => "You’ll go back to your run."
+    },
     accept: "Give up",
     decline: "Keep going",
   )
-  if is_sure { @game.give_up(:day(day, new_seed())) }
+  if is_sure { @game.give_up(deal_for(choice)) }
+  keep_run()
   is_sure
+}
+
+// Deals the run's next purse, if this one is solved.
+pub fn go_on() {
+  var run = copy @game.run else return
+  if run.go_on(new_seed()) and @game.move_on(:run(run)) { keep_run() }
 }
 
 pub fn open_trap() -> Landing? { @game.open_trap() }
 
-pub fn close_trap() { @game.close_trap() }
+pub fn close_trap() {
+  @game.close_trap()
+  keep_run()
+}
 
 pub fn put_back() { @game.put_back() }
 

@@ -1,20 +1,24 @@
 nav { display: grid; align-content: start; gap: 0.125rem }
 
-.day {
+.day, .run {
   display: grid;
   grid-template: auto auto / 1fr auto;
   grid-auto-flow: column;
   gap: 0 0.5rem;
-  padding: clamp(0.05rem, 2svh - 0.65rem, 0.6rem) 0.75rem;
+  padding: clamp(0.05rem, 1.6svh - 0.55rem, 0.6rem) 0.75rem;
   border-left: 3px solid transparent;
   border-radius: 0.25rem;
   line-height: 1.2;
   text-align: left;
 }
 
-.day:hover { background: #ffffff12 }
-.day[aria-current="true"] { border-color: var(--gold); background: #0005 }
-.day small { color: var(--faded); font-size: 0.875rem }
+.run strong { color: var(--gold) }
+.run small:first-of-type { grid-area: 2 / 1 / auto / span 2 }
+.best-run { grid-area: 1 / 2; align-self: center }
+
+:is(.day, .run):hover { background: #ffffff12 }
+:is(.day, .run)[aria-current="true"] { border-color: var(--gold); background: #0005 }
+:is(.day, .run) small { color: var(--faded); font-size: 0.875rem }
 
 .next-steps { display: flex; gap: 0.75rem }
 

@@ -1,19 +1,21 @@
-// Moving from one day to another.
+// Moving from one day to another, or to the run.
 import icons { Icon }
 import ./days { Day }
+import ./keeper
+import ./run { day_of, week_of }
 import ./scores
 import ./shop
-import ./vault
+import ./vault { Choice }
 
-action choose(day: Day) {
+action choose(choice: Choice) {
   skip if running
 
   shop.put_back()
   shop.land_now()
   if vault.game.is_under_way() {
-    if not await shop.give_up(day) { return }
-  } else {
-    shop.move_on(day)
+    if not await shop.give_up(choice) { return }
+  } else if choice != :run or shop.run is none {
+    shop.move_on(choice)
   }
 
   Window.focus("trap")
@@ -23,9 +25,14 @@ action choose(day: Day) {
 }
 
 pub view Week(...nav) {
-  <nav aria-label="Days of the week" ...>
+  <nav aria-label="The run, and the days of the week" ...>
+    <RunButton/>
     for day in Day.all {
-      <button class="plain day" aria-current={day == vault.game.day} on.click={choose(day)}>
+      <button
+        class="plain day"
+        aria-current={day == vault.game.day and shop.run is none}
+        on.click={choose(:day(day))}
+      >
         <strong>{day.title}</strong>
         <small>
           "{day.fake_count.with_noun("fake", "fakes")} in {day.coin_count} · par {day.par}"
@@ -36,6 +43,23 @@ pub view Week(...nav) {
       </button>
     }
   </nav>
+}
+
+view RunButton() {
+  live current = shop.run else keeper.unfinished
+
+  <button class="plain run" aria-current={shop.run is not none} on.click={choose(:run)}>
+    if @current is some(run) {
+      <strong>"Your run"</strong>
+      <small>"Week {week_of(run.purse())} · {run.day().title}"</small>
+    } else {
+      <strong>"Start a run"</strong>
+      <small>"Until the drops run out"</small>
+    }
+    if scores.records.best_run > 0 {
+      <small class="best-run">"best {scores.records.best_run}"</small>
+    }
+  </button>
 }
 
 view Best(drops: Size, stars: Size) {
@@ -49,10 +73,22 @@ view Best(drops: Size, stars: Size) {
 
 // These take the place of the trap's button when a day is over.
 pub view NextSteps() {
+  live next: Choice = if vault.game.day.next() is some(day) { :day(day) } else { :run }
+
   <div class="next-steps">
-    <button on.click={shop.move_on(vault.game.day)}>"{vault.game.day.title} again"</button>
-    <button class="primary" autofocus on.click={shop.move_on(vault.game.day.next() else :monday)}>
-      if vault.game.day.next() is some(next) { "On to {next.title}" } else { "Start a new week" }
-    </button>
+    if shop.run is some(run) {
+      <button class="primary" autofocus on.click={shop.go_on()}>
+        "On to {day_of(run.purse() + 1).title}"
+      </button>
+    } else {
+      <button on.click={shop.move_on(:day(vault.game.day))}>"{vault.game.day.title} again"</button>
+      <button class="primary" autofocus on.click={shop.move_on(@next)}>
+        match @next {
+          :day(day) => "On to {day.title}"
+          :run if keeper.unfinished is none => "Start a run"
+          :run => "Back to your run"
+        }
+      </button>
+    }
   </div>
 }

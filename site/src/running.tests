@@ -1,0 +1,112 @@
+import test_tabs { css }
+import ./player {
+  choose_day, choose_run, cut, day_dealt, gather, halve_monday, halve_tuesday,
+  let_go_of_winning_handful, marked, open_run, open_shop, standing, till_roll, waste,
+}
+
+with test_tabs
+
+test "each purse of a run pays in, and unused drops carry over" {
+  set_time_limit(120s)
+  tab = open_run()
+  expect day_dealt(tab) == "Monday" and marked(tab, "unknown").size == 8
+  expect standing(tab) == "Week 1 · Score 0 · 8 drops left"
+  expect tab.texts(css("[aria-current=true]")) == ["Your run Week 1 · Monday"]
+  fake = halve_monday(tab)
+  expect standing(tab) == "Week 1 · Score 1 · 5 drops left"
+  expect tab.texts(css(".news"))
+    == ["The fake was coin {fake}. You took 3 drops, and have 5 left. Tuesday pays 4."]
+  expect tab.texts(css(".dial text")) == ["Tuesday pays", "+4", "drops"]
+  expect tab.texts(css(".next-steps button")) == ["On to Tuesday"] and tab.count(css(".star")) == 0
+
+  tab.press("space")
+  expect day_dealt(tab) == "Tuesday" and standing(tab) == "Week 1 · Score 1 · 9 drops left"
+  expect tab.texts(css(".receipt dd")) == ["0 of 15", "0 of 1", "16", "1.9"]
+  halve_tuesday(tab)
+  tab.click("On to Wednesday")
+  expect day_dealt(tab) == "Wednesday" and standing(tab) == "Week 1 · Score 2 · 11 drops left"
+  expect tab.name_of(css(".machine")).ends_with("Week 1 · Score 2 · 11 drops left")
+  expect tab.texts(css(".best-run")) == ["best 2"] and tab.count(css(".best, .stars")) == 0
+}
+
+test "three drops look like danger, and a purse that's solved with the last one counts" {
+  set_time_limit(120s)
+  tab = open_run()
+  waste(tab, 4)
+  expect tab.count(css(".running-out")) == 0
+  waste(tab, 1)
+  expect tab.texts(css(".running-out text")) == ["3", "drops left"]
+  _ = halve_monday(tab)
+  expect standing(tab) == "Week 1 · Score 1 · 0 drops left"
+  tab.click("On to Tuesday")
+  expect day_dealt(tab) == "Tuesday" and standing(tab) == "Week 1 · Score 1 · 4 drops left"
+  expect tab.count(css(".running-out")) == 0
+}
+
+test "a handful is paid for as it's let go, and an empty or interrupted press is free" {
+  tab = open_run()
+  tab.press("space")
+  gather(tab, 1, 2)
+  tab.hide()
+  tab.show()
+  tab.key_up("space")
+  gather(tab, 5, 2)
+  expect standing(tab) == "Week 1 · Score 0 · 8 drops left"
+  tab.key_up("space")
+  expect standing(tab) == "Week 1 · Score 0 · 7 drops left" and till_roll(tab).is_empty()
+}
+
+test "choosing the run asks first in a round, has no hints, and is set aside without a question" {
+  tab = open_shop()
+  choose_day(tab, "Thursday")
+  _ = cut(tab, 1, 3)
+  thursday = (till_roll(tab), marked(tab, "good"))
+  choose_run(tab)
+  tab.click("Keep going")
+  expect (till_roll(tab), marked(tab, "good")) == thursday and day_dealt(tab) == "Thursday"
+  expect tab.texts(css(".run strong")) == ["Start a run"] and standing(tab) == ""
+
+  choose_run(tab)
+  tab.click("Give up")
+  _ = cut(tab, 1, 4)
+  tab.press("h")
+  expect marked(tab, "hinted").is_empty() and tab.is_disabled("Hint")
+  expect standing(tab) == "Week 1 · Score 0 · 7 drops left"
+  monday = (till_roll(tab), marked(tab, "good"))
+
+  choose_day(tab, "Friday")
+  tab.press("h")
+  expect day_dealt(tab) == "Friday" and not marked(tab, "hinted").is_empty()
+  choose_run(tab)
+  expect (till_roll(tab), marked(tab, "good")) == monday and monday.0.size == 1
+  expect standing(tab) == "Week 1 · Score 0 · 7 drops left" and marked(tab, "hinted").is_empty()
+}
+
+test "a run that's set aside while its winning handful falls has the purse, and the best" {
+  tab = open_run()
+  let_go_of_winning_handful(tab)
+  choose_day(tab, "Friday")
+  expect tab.texts(css(".best-run")) == ["best 1"] and tab.count(css(".best")) == 0
+  choose_run(tab)
+  expect standing(tab) == "Week 1 · Score 1 · 5 drops left" and tab.is_visible("On to Tuesday")
+}
+
+test "a run that comes back doesn't repeat another day's lesson" {
+  tab = open_run()
+  waste(tab, 1)
+  choose_day(tab, "Tuesday")
+  _ = cut(tab, 1, 8)
+  choose_run(tab)
+  tab.click("Give up")
+  expect tab.texts(css(".news")) == ["A false ring from all 8 coins."]
+}
+
+test "choosing the run that's being played deals nothing, and half speed is allowed" {
+  tab = open_run()
+  _ = cut(tab, 1, 4)
+  before = (till_roll(tab), marked(tab, "next"), standing(tab))
+  choose_run(tab)
+  expect (till_roll(tab), marked(tab, "next"), standing(tab)) == before
+  tab.press("s")
+  expect tab.texts(css(".receipt dd"))[3] == "0.7"
+}
