@@ -18,6 +18,10 @@ main {
     var(--wall);
 }
 
+/* The lamps go out when a run is over. */
+main { transition: box-shadow 1.5s }
+main.closed { box-shadow: inset 0 0 0 100vmax #020810b8 }
+
 header { grid-area: header; padding-top: 2.5svh; z-index: 1 }
 h1 { margin: 0; font-size: min(1.7rem, 3.3svh, 2.3vw); font-weight: 400; line-height: 1.05 }
 h1 em { display: block; font-size: 1.75em; font-weight: 700; color: var(--gold) }

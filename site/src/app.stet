@@ -1,7 +1,8 @@
 import widgets/dialog
 import ./tools { Tools }
 import ./week { NextSteps, Week }
-import ./receipt { Receipt }
+import ./receipt { Accounts, Receipt }
+import ./scores
 import ./shop
 import ./vault
 import ./words
@@ -19,6 +20,10 @@ with Speaker = WebAudio {}
 // A round that's under way is only replaced once the player has agreed to give it up.
 claim before Game.give_up(_, _) { dialog.confirm returned true }
 claim never uses Game.give_up except [vault.give_up]
+
+// A run is only cut short once the player has agreed.
+claim before Game.end_run(_) { dialog.confirm returned true }
+claim never uses Run.end except [vault.end_run]
 
 // A falling handful lands before any question, since it may be the one that solves the purse.
 claim before dialog.confirm { Game.land_now called }
@@ -47,6 +52,7 @@ view Page() {
   <main
     id="shop"
     class="dark"
+    class.closed={shop.is_closed}
     on.keydown={if event.key == " " { controls.hold_key(event) } else { tools.press_key(event) }}
     on.keyup={controls.let_go_of_key(event)}
   >
@@ -59,7 +65,11 @@ view Page() {
       if shop.is_over { <NextSteps/> } else { <TrapButton/> }
     </div>
     <Tools class="tools"/>
-    <Receipt class="till"/>
+    if shop.is_closed and shop.run is some(run) {
+      <Accounts run={run} class="till"/>
+    } else {
+      <Receipt class="till"/>
+    }
     <Week class="week"/>
     <dialog.ConfirmDialog/>
   </main>
@@ -67,7 +77,10 @@ view Page() {
 
 view News() {
   <p class="news" role="status">
-    if shop.is_over {
+    if shop.is_closed and shop.run is some(run) {
+      <strong>{words.closing(run)}</strong>
+      " You solved {shop.score.with_noun("purse", "purses")}, and your best is {scores.records.best_run}."
+    } else if shop.is_over {
       <strong>
         <Sentence text={words.verdict(vault.game.round.evidence.coins_marked(:fake))}/>
       </strong>

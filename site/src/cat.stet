@@ -11,7 +11,7 @@ fn current_mood() -> Mood {
   }
 
   if vault.game.in_flight is not none { return :watching }
-  if shop.is_over { :pleased } else { :dozing }
+  if shop.is_over and not shop.is_closed { :pleased } else { :dozing }
 }
 
 pub view Cat() {

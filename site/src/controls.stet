@@ -91,6 +91,8 @@ pub view TrapButton() {
       "Let go to drop {handful.size.with_noun("coin", "coins")}"
     } else if vault.game.track.is_open() {
       "Keep holding…"
+    } else if not vault.game.can_pay() {
+      "No more drops"
     } else {
       "Hold to open the trap"
       <kbd aria-hidden="true">"Space"</kbd>

@@ -15,6 +15,8 @@ pub view Dial() {
     <circle class="enamel" r="113"/>
     if not shop.is_over {
       <Gauge/>
+    } else if shop.is_closed {
+      <ClosedSign/>
     } else if shop.run is some(run) {
       <Wage purse={run.purse() + 1}/>
     } else {
@@ -68,4 +70,15 @@ view Wage(purse: Size) {
   <text y="62">
     if pay_of(purse) == 1 { "drop" } else { "drops" }
   </text>
+}
+
+// It hangs from a nail, and leaves the coins and their marks in view.
+view ClosedSign() {
+  <g class="sign">
+    <path class="cord" d="M -96 -42 L 0 -100 L 96 -42"/>
+    <rect x="-146" y="-46" width="292" height="132" rx="12"/>
+    <text class="closed" y="20">"CLOSED"</text>
+    <text y="62">"{shop.score.with_noun("purse", "purses")} solved"</text>
+  </g>
+  <circle class="pivot" cy="-100" r="7"/>
 }

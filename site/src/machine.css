@@ -38,5 +38,5 @@
 }
 
 @keyframes throb {
-  to { fill: #6e1a10 }
+  to { opacity: 0.55 }
 }

@@ -120,7 +120,9 @@ pub fn open_run() -> BrowserTab {
 
 // The week, the score and the drops left, as the machine shows them. It's empty on an ordinary day.
 pub fn standing(tab: BrowserTab) -> Text {
-  tab.texts(css(".plate")).map(plate => "{plate} · {tab.texts(css(".stock text")).join(" ")}").join("")
+  tab.texts(css(".plate"))
+    .map(plate => "{plate} · {tab.texts(css(".stock text")).join(" ")}")
+    .join("")
 }
 
 pub fn day_dealt(tab: BrowserTab) -> Text {
@@ -148,3 +150,11 @@ pub fn halve_tuesday(tab: BrowserTab) {
 pub fn times_asked(tab: BrowserTab) -> Int {
   tab.browser_messages().count(it => it == "Leave site?")
 }
+
+pub fn end_run(tab: BrowserTab) {
+  tab.click("End the run…")
+  tab.click("End the run")
+}
+
+// Each line has a purse's week and day, and the drops that it paid and took.
+pub fn accounts(tab: BrowserTab) -> List<Text> { tab.texts(css(".takings tbody tr")) }

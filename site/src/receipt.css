@@ -46,3 +46,7 @@ dl { display: block; margin: 0; padding-top: 0.75rem; border-top: 1px dashed #33
 dl div { display: flex; justify-content: space-between }
 dt { color: inherit; font-size: inherit; font-weight: 400 }
 dd { margin: 0; font-weight: 700 }
+
+.end-run { width: 100%; margin-top: 0.6rem; border: 1px solid #33261a88; color: var(--ink); background: none }
+.end-run:hover { background: #33261a14 }
+.receipt:has(.end-run) .roll { max-height: max(3rem, 100svh - 31rem) }

@@ -1,7 +1,11 @@
 // The till roll, which lists the day's drops. Each is drawn across the coins, with the track laid
-// out flat, so that handfuls can be compared while the wheel turns.
+// out flat, so that handfuls can be compared while the wheel turns. When a run is over, it gives
+// the accounts instead.
 import ./evidence { Drop }
+import ./run { Run, starting_drops }
+import ./scores
 import ./shop
+import ./takings { Takings }
 import ./vault
 import ./words
 
@@ -37,6 +41,22 @@ pub view Receipt(...section) {
       </div>
       <div><dt>"Possible answers"</dt><dd>{@ways.with_commas()}</dd></div>
       <div><dt>"Coins a second"</dt><dd>{(F64(shop.pace) / 100.0).to_fixed(1)}</dd></div>
+    </dl>
+    if shop.run is not none {
+      <button class="end-run" on.click={shop.end_run()}>"End the run…"</button>
+    }
+  </section>
+}
+
+pub view Accounts(run: Run, ...section) {
+  <section class="receipt" aria-labelledby="accounts-title" ...>
+    <h2 id="accounts-title">"Closing accounts"</h2>
+    <Takings accounts={run.accounts()}/>
+    <dl>
+      <div><dt>"Drops to start"</dt><dd>{starting_drops}</dd></div>
+      <div><dt>"Drops left"</dt><dd>{run.drops_left}</dd></div>
+      <div><dt>"Purses solved"</dt><dd>{shop.score}</dd></div>
+      <div><dt>"Best run"</dt><dd>{scores.records.best_run}</dd></div>
     </dl>
   </section>
 }

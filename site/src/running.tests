@@ -1,12 +1,12 @@
-import test_tabs { css }
+import test_tabs { css, wait }
 import ./player {
-  choose_day, choose_run, cut, day_dealt, gather, halve_monday, halve_tuesday,
+  accounts, choose_day, choose_run, cut, day_dealt, end_run, gather, halve_monday, halve_tuesday,
   let_go_of_winning_handful, marked, open_run, open_shop, standing, till_roll, waste,
 }
 
 with test_tabs
 
-test "each purse of a run pays in, and unused drops carry over" {
+test "each purse pays in, and unused drops carry over, until the accounts are closed" {
   set_time_limit(120s)
   tab = open_run()
   expect day_dealt(tab) == "Monday" and marked(tab, "unknown").size == 8
@@ -27,6 +27,18 @@ test "each purse of a run pays in, and unused drops carry over" {
   expect day_dealt(tab) == "Wednesday" and standing(tab) == "Week 1 · Score 2 · 11 drops left"
   expect tab.name_of(css(".machine")).ends_with("Week 1 · Score 2 · 11 drops left")
   expect tab.texts(css(".best-run")) == ["best 2"] and tab.count(css(".best, .stars")) == 0
+
+  end_run(tab)
+  expect accounts(tab) == ["1 Monday 3 3", "1 Tuesday 4 4", "1 Wednesday 6 0"]
+  expect tab.texts(css(".receipt dd")) == ["5", "11", "2", "2"]
+  expect tab.texts(css(".news"))
+    == ["You’ve shut up shop. You solved 2 purses, and your best is 2."]
+  tab.click("Start a new run")
+  expect day_dealt(tab) == "Monday" and standing(tab) == "Week 1 · Score 0 · 8 drops left"
+  end_run(tab)
+  expect tab.texts(css(".news"))
+    == ["You’ve shut up shop. You solved 0 purses, and your best is 2."]
+  expect tab.texts(css(".receipt dd")) == ["5", "8", "0", "2"]
 }
 
 test "three drops look like danger, and a purse that's solved with the last one counts" {
@@ -109,4 +121,48 @@ test "choosing the run that's being played deals nothing, and half speed is allo
   expect (till_roll(tab), marked(tab, "next"), standing(tab)) == before
   tab.press("s")
   expect tab.texts(css(".receipt dd"))[3] == "0.7"
+}
+
+test "the shop closes when the last drop leaves the purse unsolved, and the trap stays shut" {
+  set_time_limit(120s)
+  tab = open_run()
+  waste(tab, 7)
+  _ = cut(tab, 1, 4)
+  expect tab.texts(css("#trap")) == ["No more drops"]
+  for _ in 0..2 {
+    tab.key_down("space")
+    expect tab.count(css(".trap.open")) == 0
+    wait(2s)
+    tab.key_up("space")
+  }
+
+  expect tab.texts(css(".news"))
+    == ["The drops have run out. You solved 0 purses, and your best is 0."]
+  expect tab.texts(css(".sign text")) == ["CLOSED", "0 purses solved"]
+  expect marked(tab, "good").size == 4 and marked(tab, "fake").is_empty()
+  expect accounts(tab) == ["1 Monday 3 8"] and standing(tab) == "Week 1 · Score 0 · 0 drops left"
+  choose_day(tab, "Friday")
+  choose_run(tab)
+  expect standing(tab) == "Week 1 · Score 0 · 8 drops left"
+}
+
+test "a player who decides not to end the run loses nothing, and pays nothing for the pan" {
+  tab = open_run()
+  gather(tab, 1, 2)
+  tab.click("End the run…")
+  tab.key_up("space")
+  tab.click("Keep going")
+  expect standing(tab) == "Week 1 · Score 0 · 8 drops left"
+  _ = cut(tab, 1, 4)
+  expect standing(tab) == "Week 1 · Score 0 · 7 drops left"
+}
+
+test "ending the run while the winning handful falls counts that purse" {
+  set_time_limit(120s)
+  tab = open_run()
+  let_go_of_winning_handful(tab)
+  end_run(tab)
+  wait(2s)
+  expect tab.texts(css(".sign text")) == ["CLOSED", "1 purse solved"]
+  expect accounts(tab) == ["1 Monday 3 3"] and tab.texts(css(".best-run")) == ["best 1"]
 }

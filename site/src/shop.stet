@@ -30,10 +30,12 @@ pub live last_drop: Drop? = vault.game.round.evidence.drops.last()
 pub live caught = vault.game.track.caught()
 pub live is_ringing = vault.game.in_flight is some(current) and current.age >= flight.lands_at
 pub live is_solved = vault.game.round.is_solved()
-pub live is_over = @is_solved and vault.game.in_flight is none
+pub live is_over = (@is_solved or @is_run_over) and vault.game.in_flight is none
 
 // This is none in an ordinary round, even if a run has been set aside.
 pub live run: Run? = vault.game.run
+live is_run_over = @run?.is_over() else false
+pub live is_closed = @is_run_over and vault.game.in_flight is none
 pub live score: Size = (@run?.solved.size else 0) + (if @is_solved { 1 } else { 0 })
 
 // The pace is in hundredths of a coin each second, and the speed is a distance each millisecond.
@@ -52,6 +54,15 @@ pub fn give_up(chosen: Choice) -> Bool {
 }
 
 pub fn go_on() { vault.go_on() }
+
+// The last handful may end the run as it lands, and then there's nothing to ask.
+pub action end_run() {
+  skip if running
+
+  put_back()
+  land_now()
+  if not @is_run_over { await vault.end_run() }
+}
 
 fn forget_purse() {
   @lesson = ""
@@ -88,7 +99,15 @@ fn advance(milliseconds: Size) {
   (caught_before, was_over) = (@caught, @is_over)
   announce(vault.advance(milliseconds, @speed))
   if @caught is some(handful) and handful != caught_before { sounds.catch_coin(handful.size) }
-  if @is_over and not was_over { sounds.award(vault.game.day.stars(@drop_count)) }
+  if @is_over and not was_over and not @is_closed {
+    sounds.award(vault.game.day.stars(@drop_count))
+  }
+}
+
+task ring_closing_bell {
+  run while @is_closed
+
+  sounds.close_shop()
 }
 
 fn announce(landing: Landing?) {

@@ -50,6 +50,11 @@ pub fn ring(drop: Drop) {
 
 pub fn award(stars: Size) { chime(bell_notes[..stars + 1].sorted(), 0.16) }
 
+// These are the shop's bells, going down.
+pub fn close_shop() {
+  chime(bell_notes[..4].sorted().reversed().map(note => note / 2.0), 0.4)
+}
+
 fn chime(notes: [F64], gap: F64) {
   for index, note in notes {
     delay = gap * F64(index)

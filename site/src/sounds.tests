@@ -1,5 +1,5 @@
 import test_tabs { BrowserTab, open_tab, wait }
-import ./player { gather, halve_monday, let_go }
+import ./player { choose_run, end_run, gather, halve_monday, let_go }
 
 // It fails the test if it's given a tone that the player wouldn't hear at once.
 data FakeSpeaker { is_prepared: Bool = false, is_held_back: Bool = false }
@@ -96,4 +96,17 @@ test "a first touch saves up no ticks" with Speaker = FakeSpeaker { is_held_back
   expect tones_during(() => gather(tab, 1, 6)).is_empty()
   expect not tones_during(() => _ = let_go(tab)).is_empty()
   expect tones_during(() => gather(tab, 1, 2)).size == 2
+}
+
+test "the shop closes once, to four falling notes" {
+  tab = open_with_sound()
+  choose_run(tab)
+  _ = halve_monday(tab, then_wait: each(0s, 2s))
+  tones = tones_during(() => {
+    end_run(tab)
+    wait(5s)
+  })
+
+  // Each note has an overtone.
+  expect tones.chunks(2).map(note => note[0].frequency) == [1046.5, 784.0, 659.25, 523.25]
 }

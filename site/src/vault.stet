@@ -64,6 +64,18 @@ pub fn go_on() {
   if run.go_on(new_seed()) and @game.move_on(:run(run)) { keep_run() }
 }
 
+pub fn end_run() {
+  is_sure = await dialog.confirm(
+    "End this run?",
+    detail: "The shop will close, and any drops that are left will be lost.",
+    accept: "End the run",
+    decline: "Keep going",
+  )
+  if not is_sure { return }
+  @game.end_run()
+  keep_run()
+}
+
 pub fn open_trap() -> Landing? { @game.open_trap() }
 
 pub fn close_trap() {

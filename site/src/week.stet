@@ -14,11 +14,12 @@ action choose(choice: Choice) {
   shop.land_now()
   if vault.game.is_under_way() {
     if not await shop.give_up(choice) { return }
-  } else if choice != :run or shop.run is none {
+  } else if choice != :run or shop.run is none or shop.is_closed {
     shop.move_on(choice)
   }
 
-  Window.focus("trap")
+  // A run may come back at a solved purse, whose own button takes the focus.
+  if not shop.is_over { Window.focus("trap") }
 
   // On a phone, the list of days is below the machine.
   Window.scroll_to("shop")
@@ -46,7 +47,7 @@ pub view Week(...nav) {
 }
 
 view RunButton() {
-  live current = shop.run else keeper.unfinished
+  live current = if shop.run is none or shop.is_closed { keeper.unfinished } else { shop.run }
 
   <button class="plain run" aria-current={shop.run is not none} on.click={choose(:run)}>
     if @current is some(run) {
@@ -76,7 +77,10 @@ pub view NextSteps() {
   live next: Choice = if vault.game.day.next() is some(day) { :day(day) } else { :run }
 
   <div class="next-steps">
-    if shop.run is some(run) {
+    if shop.is_closed {
+      // This doesn't take the focus, or one more press of Space would sweep the accounts away.
+      <button class="primary" on.click={shop.move_on(:run)}>"Start a new run"</button>
+    } else if shop.run is some(run) {
       <button class="primary" autofocus on.click={shop.go_on()}>
         "On to {day_of(run.purse() + 1).title}"
       </button>

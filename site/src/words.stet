@@ -93,3 +93,7 @@ pub fn prospects(run: Run) -> Text {
   took = run.handfuls.size.with_noun("drop", "drops")
   "You took {took}, and have {run.drops_left} left. {day_of(next).title} pays {pay_of(next)}."
 }
+
+pub fn closing(run: Run) -> Str {
+  if run.was_ended { "You’ve shut up shop." } else { "The drops have run out." }
+}
