@@ -24,3 +24,6 @@ body {
   margin: 0;
   background: #2a160c;
 }
+
+/* At the bottom, a notice would cover the trap's button. */
+.toasts { --toasts-inset: 3.25rem 1rem auto auto }

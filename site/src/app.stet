@@ -1,4 +1,5 @@
 import widgets/dialog
+import widgets/toasts
 import ./tools { Tools }
 import ./week { NextSteps, Week }
 import ./receipt { Accounts, Receipt }
@@ -72,6 +73,7 @@ view Page() {
     }
     <Week class="week"/>
     <dialog.ConfirmDialog/>
+    <toasts.ToastList/>
   </main>
 }
 

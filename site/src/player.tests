@@ -1,6 +1,8 @@
 // What a player does and sees, for the page's tests.
+import json
 import test_tabs { BrowserTab, becomes_true, css, open_tab, wait }
 import ./geometry { Point }
+import ./run { Run }
 
 // The game plays the same muted and with fewer frames, and is much quicker to test.
 pub fn open_shop() -> BrowserTab {
@@ -158,3 +160,10 @@ pub fn end_run(tab: BrowserTab) {
 
 // Each line has a purse's week and day, and the drops that it paid and took.
 pub fn accounts(tab: BrowserTab) -> List<Text> { tab.texts(css(".takings tbody tr")) }
+
+pub fn open_kept_run(run: Run) -> BrowserTab {
+  tab = open_shop()
+  tab.store(:local, "run", json.encode(run))
+  tab.reload()
+  tab
+}

@@ -54,7 +54,7 @@ pub type Run {
   }
   claim every method { @id == old @id }
 
-pub Run is Json
+pub Run is Json { is_saved = true }
 
 pub fn Run.new(seed: Int) -> Run {
   claim result.solved.is_empty() and result.handfuls.is_empty() and not result.was_ended

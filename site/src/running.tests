@@ -1,7 +1,7 @@
 import test_tabs { css, wait }
 import ./player {
   accounts, choose_day, choose_run, cut, day_dealt, end_run, gather, halve_monday, halve_tuesday,
-  let_go_of_winning_handful, marked, open_run, open_shop, standing, till_roll, waste,
+  let_go_of_winning_handful, marked, open_run, open_shop, standing, till_roll, times_asked, waste,
 }
 
 with test_tabs
@@ -141,7 +141,9 @@ test "the shop closes when the last drop leaves the purse unsolved, and the trap
   expect tab.texts(css(".sign text")) == ["CLOSED", "0 purses solved"]
   expect marked(tab, "good").size == 4 and marked(tab, "fake").is_empty()
   expect accounts(tab) == ["1 Monday 3 8"] and standing(tab) == "Week 1 · Score 0 · 0 drops left"
-  choose_day(tab, "Friday")
+  tab.reload()
+  expect times_asked(tab) == 0 and day_dealt(tab) == "Monday" and standing(tab) == ""
+  expect marked(tab, "unknown").size == 8
   choose_run(tab)
   expect standing(tab) == "Week 1 · Score 0 · 8 drops left"
 }

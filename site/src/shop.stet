@@ -43,13 +43,13 @@ pub live pace: Size = vault.game.day.pace(@drop_count) / (if preferences.is_slow
 pub live speed: Size = @pace * spacing / 100 / 1000
 
 pub fn move_on(chosen: Choice) {
-  if vault.move_on(chosen) { forget_purse() }
+  if vault.move_on(chosen) { turn_to_purse() }
 }
 
 // Asks first, and returns false if the player would rather keep going.
 pub fn give_up(chosen: Choice) -> Bool {
   has_given_up = await vault.give_up(chosen)
-  if has_given_up { forget_purse() }
+  if has_given_up { turn_to_purse() }
   has_given_up
 }
 
@@ -64,10 +64,11 @@ pub action end_run() {
   if not @is_run_over { await vault.end_run() }
 }
 
-fn forget_purse() {
+fn turn_to_purse() {
   @lesson = ""
   @hint = none
   @has_had_hint = false
+  record_score()
 }
 
 pub fn open_trap() { announce(vault.open_trap()) }
@@ -115,9 +116,16 @@ fn announce(landing: Landing?) {
   sounds.ring(landed.drop)
   @lesson = words.lesson(landed.before, vault.game.round.evidence)
   @hint = none
+  record_score()
+}
+
+fn record_score() {
   if @run is not none {
     scores.record_run(@score)
   } else if @is_solved and not @has_had_hint {
     scores.record(vault.game.day, @drop_count)
   }
 }
+
+// A page can go without warning, and then a run's winning handful lands on the next one.
+task record_first_score { record_score() }

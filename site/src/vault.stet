@@ -16,6 +16,7 @@ pub var game = first_game()
 // The claims in app.stet have to let this function deal, and can't say when it's called.
 fn first_game() -> Game {
   if @has_loaded { panic("the first game has already been dealt") }
+  if keeper.unfinished is some(run) { return Game(:run(run)) }
   Game(:day(scores.records.first_unfinished_day(), new_seed()))
 }
 
