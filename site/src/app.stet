@@ -29,10 +29,11 @@ claim never uses Run.end except [vault.end_run]
 // A falling handful lands before any question, since it may be the one that solves the purse.
 claim before dialog.confirm { Game.land_now called }
 
-// Coins are only dealt as the page loads, or by the buttons that choose a day or the run.
+// Coins are only dealt as the page loads, by the buttons that choose a day or the run, or as a run
+// catches up with another tab.
 claim never uses Round.new except [vault.first_game, Game.move_on, Game.give_up, Run.round]
 claim never uses Game.give_up except [Week]
-claim never uses Game.move_on except [Week, NextSteps]
+claim never uses Game.move_on except [Week, NextSteps, vault.catch_up]
 
 // No copy of a game or a run can be played in place of the one in the vault. `Run.round` only goes
 // over the handfuls that have been paid for.
@@ -42,6 +43,12 @@ claim never uses Run.spend except [vault.close_trap]
 // Only the vault begins a run, or says which one to keep.
 claim never uses Run.new except [vault.move_on, vault.give_up]
 claim never uses keeper.keep except [vault.keep_run]
+
+// No handful is dropped, and no purse is gone on from, unless the tab has just found that it's up
+// to date.
+claim before Game.open_trap(_) { last vault.catch_up returned false }
+claim before Game.close_trap(_) { last vault.catch_up returned false }
+claim before Run.go_on(_, _) { last vault.catch_up returned false }
 
 // Only `let_go` releases a handful. Which events call it is left to the tests.
 claim never uses Game.close_trap except [controls.let_go]

@@ -167,3 +167,9 @@ pub fn open_kept_run(run: Run) -> BrowserTab {
   tab.reload()
   tab
 }
+
+pub fn open_second_tab() -> BrowserTab {
+  tab = open_tab("/")
+  tab.set_frame_rate(12)
+  tab
+}

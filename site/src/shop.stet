@@ -1,4 +1,6 @@
 // Everything that changes the game, and the state that goes with it. The game is in vault.stet.
+import storage
+import ./keeper
 import ./preferences
 import ./sounds
 import ./advice
@@ -53,7 +55,19 @@ pub fn give_up(chosen: Choice) -> Bool {
   has_given_up
 }
 
-pub fn go_on() { vault.go_on() }
+live other_tabs = storage.watch(keeper.storage_key, on.outside_change: _ = catch_up())
+
+// A tab can miss what another does, so each move in a run begins with this. If it returns true,
+// the move was meant for a purse that has since changed, and isn't made.
+fn catch_up() -> Bool {
+  was_behind = vault.catch_up()
+  if was_behind { turn_to_purse() }
+  was_behind
+}
+
+pub fn go_on() {
+  if not catch_up() { vault.go_on() }
+}
 
 // The last handful may end the run as it lands, and then there's nothing to ask.
 pub action end_run() {
@@ -61,7 +75,7 @@ pub action end_run() {
 
   put_back()
   land_now()
-  if not @is_run_over { await vault.end_run() }
+  if not @is_run_over and await vault.end_run() { turn_to_purse() }
 }
 
 fn turn_to_purse() {
@@ -71,9 +85,13 @@ fn turn_to_purse() {
   record_score()
 }
 
-pub fn open_trap() { announce(vault.open_trap()) }
+pub fn open_trap() {
+  if not catch_up() { announce(vault.open_trap()) }
+}
 
-pub fn close_trap() { vault.close_trap() }
+pub fn close_trap() {
+  if not catch_up() { vault.close_trap() }
+}
 
 pub fn put_back() { vault.put_back() }
 

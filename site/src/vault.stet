@@ -17,8 +17,10 @@ pub var game = first_game()
 fn first_game() -> Game {
   if @has_loaded { panic("the first game has already been dealt") }
   if keeper.unfinished is some(run) { return Game(:run(run)) }
-  Game(:day(scores.records.first_unfinished_day(), new_seed()))
+  Game(first_day())
 }
+
+fn first_day() -> Deal { :day(scores.records.first_unfinished_day(), new_seed()) }
 
 task finish_loading { @has_loaded = true }
 
@@ -28,7 +30,10 @@ fn new_seed() -> Int { Random.below(1 << 48) }
 fn deal_for(choice: Choice) -> Deal {
   match choice {
     :day(day) => :day(day, new_seed())
-    :run => :run(keeper.unfinished else Run(new_seed()))
+    :run => {
+      keeper.read_again()
+      :run(keeper.unfinished else Run(new_seed()))
+    }
   }
 }
 
@@ -38,8 +43,16 @@ fn keep_run() {
 
 pub fn move_on(choice: Choice) -> Bool {
   has_moved = @game.move_on(deal_for(choice))
-  keep_run()
+  if has_moved { keep_run() }
   has_moved
+}
+
+// Returns true if the run that's being played was out of date. An ordinary round is left alone.
+pub fn catch_up() -> Bool {
+  keeper.read_again()
+  if @game.run is none or @game.run == keeper.run { return false }
+  _ = land_now()
+  @game.move_on(if keeper.run is some(run) { :run(run) } else { first_day() })
 }
 
 // The question is asked here, so that no caller can use a yes twice, or one to another question.
@@ -54,9 +67,10 @@ pub fn give_up(choice: Choice) -> Bool {
     accept: "Give up",
     decline: "Keep going",
   )
-  if is_sure { @game.give_up(deal_for(choice)) }
+  if not is_sure { return false }
+  @game.give_up(deal_for(choice))
   keep_run()
-  is_sure
+  true
 }
 
 // Deals the run's next purse, if this one is solved.
@@ -65,16 +79,25 @@ pub fn go_on() {
   if run.go_on(new_seed()) and @game.move_on(:run(run)) { keep_run() }
 }
 
-pub fn end_run() {
+// Returns false if the player would rather keep going.
+pub fn end_run() -> Bool {
+  asked_about = @game.run?.id
   is_sure = await dialog.confirm(
     "End this run?",
     detail: "The shop will close, and any drops that are left will be lost.",
     accept: "End the run",
     decline: "Keep going",
   )
-  if not is_sure { return }
-  @game.end_run()
-  keep_run()
+  if not is_sure { return false }
+
+  // Another tab may have played on meanwhile, or even begun a new run.
+  _ = catch_up()
+  if @game.run?.id == asked_about {
+    @game.end_run()
+    keep_run()
+  }
+
+  true
 }
 
 pub fn open_trap() -> Landing? { @game.open_trap() }
