@@ -1,6 +1,7 @@
 // The one button, the keys that stand in for it, and leaving the window or the page.
 import browser
 import ./game { Game }
+import ./keeper
 import ./sounds
 import ./shop
 import ./vault
@@ -44,10 +45,12 @@ task notice_leaving {
   }
 }
 
-task ask_before_leaving { window.on_beforeunload(event => ask_if_under_way(event)) }
+task ask_before_leaving {
+  window.on_beforeunload(event => ask_if_play_would_be_lost(event))
+}
 
 // The player may stay, so the browser's question interrupts them as any dialog does.
-fn ask_if_under_way(event: BeforeUnloadEvent) {
+fn ask_if_play_would_be_lost(event: BeforeUnloadEvent) {
   claim never uses Game.close_trap
 
   interrupt()
@@ -56,7 +59,7 @@ fn ask_if_under_way(event: BeforeUnloadEvent) {
   shop.land_now()
 
   // This is how a page has the browser ask.
-  if vault.game.is_under_way() { event.prevent_default() }
+  if vault.game.is_under_way() or keeper.is_at_risk { event.prevent_default() }
 }
 
 pub fn hold_key(event: KeyEvent) {

@@ -11,6 +11,10 @@ var last_seen = stored()
 pub var run: Run? = decode(@last_seen)
 pub live unfinished: Run? = if @run is some(run) and not run.is_over() { run } else { none }
 
+// The browser refused the latest save, so only this tab has the run.
+var has_failed = false
+pub live is_at_risk = @has_failed and @unfinished is not none
+
 fn stored() -> Text? { Storage.get(:local, storage_key) }
 
 fn decode(text: Text?) -> Run? { json.try_decode<Run>(try text) }
@@ -29,22 +33,33 @@ fn remove_last_seen() {
   if stored() == @last_seen and Storage.set(:local, storage_key, none) { @last_seen = none }
 }
 
-// Takes in whatever another tab has done.
+// Takes in whatever another tab has done, unless that would lose a run that's only here.
 pub fn read_again() {
   text = stored()
-  if text == @last_seen { return }
+  if text == @last_seen or @is_at_risk { return }
   if text is none and @unfinished is not none {
     warn("Your run is no longer saved in this browser.")
   }
 
   @run = decode(text)
   @last_seen = text
+  @has_failed = false
   discard_if_unreadable()
 }
 
 pub fn keep(latest: Run) {
   if @run == latest { return }
+  (text, has_warned) = (json.encode(latest), @is_at_risk)
   @run = latest
-  text = json.encode(latest)
-  if Storage.set_if_unchanged(:local, storage_key, @last_seen, text) { @last_seen = text }
+  @has_failed = not Storage.set_if_unchanged(:local, storage_key, @last_seen, text)
+  if not @has_failed {
+    @last_seen = text
+    return
+  }
+
+  // After a reload, the older copy would give drops back or revive a finished run.
+  remove_last_seen()
+  if @is_at_risk and not has_warned {
+    warn("This browser can’t save your run. You can play on, but leaving the page will lose it.")
+  }
 }

@@ -32,6 +32,7 @@
 
 .plate rect { fill: #2a160c; stroke: url(#brass); stroke-width: 3 }
 .plate text { fill: var(--gold); font-size: 29px; font-weight: 700; text-anchor: middle }
+.unsaved { fill: var(--false-glow) }
 
 @media (prefers-reduced-motion: no-preference) {
   .running-out .lamp { animation: throb 0.9s ease-in-out infinite alternate }

@@ -4,6 +4,7 @@ import ./dial { Dial }
 import ./ripple { Ripple }
 import ./coin { Coin, Metals }
 import ./geometry
+import ./keeper
 import ./poses
 import ./run { Run, most_drops_in_danger }
 import ./scenery
@@ -59,6 +60,8 @@ view Tally(x: Int, figure: Str, label: Str) {
 
 // How the run stands. The drops left are in the corner, and the rest is on the counter's edge.
 view Stock(run: Run) {
+  live half_width = if keeper.is_at_risk { 250 } else { 170 }
+
   <g class="stock" class.running-out={run.drops_left <= most_drops_in_danger}>
     <rect class="lamp" x="500" y="12" width="98" height="80" rx="12"/>
     <Tally
@@ -68,8 +71,11 @@ view Stock(run: Run) {
     />
   </g>
   <g class="plate">
-    <rect x="130" y="732" width="340" height="44" rx="6"/>
-    <text x="300" y="764">{words.standing(run, shop.score)}</text>
+    <rect x={300 - @half_width} y="732" width={2 * @half_width} height="44" rx="6"/>
+    <text x="300" y="764">
+      {words.standing(run, shop.score)}
+      if keeper.is_at_risk { <tspan class="unsaved">" · Not saved"</tspan> }
+    </text>
   </g>
 }
 

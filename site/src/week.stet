@@ -51,7 +51,9 @@ view RunButton() {
 
   <button class="plain run" aria-current={shop.run is not none} on.click={choose(:run)}>
     if @current is some(run) {
-      <strong>"Your run"</strong>
+      <strong>
+        if keeper.is_at_risk { "Your unsaved run" } else { "Your run" }
+      </strong>
       <small>"Week {week_of(run.purse())} · {run.day().title}"</small>
     } else {
       <strong>"Start a run"</strong>
