@@ -4,6 +4,7 @@ import ./coin { Coin }
 import ./evidence { Mark }
 import ./geometry { Point }
 import ./poses { Pose }
+import ./run { starting_drops }
 
 pub view Help(children: view(), on.close) {
   <dialog.Dialog aria-labelledby="help-title" class="help" on.close={on.close()}>
@@ -31,6 +32,13 @@ pub view Help(children: view(), on.close) {
     </p>
     <p>
       "Par can always be made, wherever the fakes are. It earns three stars, and up to two drops more earn two. A purse that you solve with a hint sets no record."
+    </p>
+    <p>
+      <strong>"A run"</strong>
+      " is purse after purse on one stock of drops, and its score is the number that you solve. You start with {starting_drops} drops, and each handful costs one. Each purse pays in its par in week 1, and one less each week after, but always at least 1."
+    </p>
+    <p>
+      "If your last drop leaves a purse unsolved, the shop closes. There are no hints or stars in a run. This browser keeps it, so you can leave or play a day, and come back."
     </p>
     children()
     <button class="primary" on.click={on.close()}>"Back to the counter"</button>

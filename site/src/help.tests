@@ -27,3 +27,9 @@ test "a dialog that opens in the middle of a cut puts the coins back" {
   wait(1s)
   expect tab.count(css(".receipt li")) == 1
 }
+
+test "the help explains runs" {
+  tab = open_shop()
+  tab.click("Help")
+  expect tab.has_text(css(".help"), "You start with 5 drops, and each handful costs one.")
+}
