@@ -44,11 +44,10 @@ claim never uses Run.spend except [vault.close_trap]
 claim never uses Run.new except [vault.move_on, vault.give_up]
 claim never uses keeper.keep except [vault.keep_run]
 
-// No handful is dropped, and no purse is gone on from, unless the tab has just found that it's up
-// to date.
-claim before Game.open_trap(_) { last vault.catch_up returned false }
-claim before Game.close_trap(_) { last vault.catch_up returned false }
-claim before Run.go_on(_, _) { last vault.catch_up returned false }
+// No handful is gathered or let go, and no run goes on, without a check for another tab's moves.
+claim before Game.open_trap(_) { shop.was_up_to_date returned true }
+claim before Game.close_trap(_) { shop.was_up_to_date returned true }
+claim before Run.go_on(_, _) { shop.was_up_to_date returned true }
 
 // Only `let_go` releases a handful. Which events call it is left to the tests.
 claim never uses Game.close_trap except [controls.let_go]

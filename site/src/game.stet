@@ -199,3 +199,16 @@ fn Game.fly_until(edit self, age: Size) -> Landing? {
   before = copy @round.evidence
   Landing { drop: @round.drop(current.handful), before }
 }
+
+// Once its handfuls have landed, a run's purse comes back with the rings and marks that it had.
+pub proof fn comes_back_as_it_was(game: Game, run: Run) {
+  require game.run == run and game.falling() is none
+
+  spec (before, after) = (game.round, run.round())
+  claim after.layout() == before.layout()
+  claim after.evidence.drops == before.evidence.drops
+  claim after.marks() == before.marks()
+
+  // So the run is over just when it was ended, or its last drop has left a coin unmarked.
+  claim run.is_over() == (run.was_ended or (run.drops_left == 0 and before.marks().has(:unknown)))
+}

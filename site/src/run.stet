@@ -141,3 +141,5 @@ pub fn Run.accounts(self) -> List<Account> {
 
   @solved + [Account { paid: pay_of(@purse()), took: @handfuls.size }]
 }
+
+pub proof fn reads_back(run: Run) { claim json.try_decode<Run>(json.encode(run)) == run }

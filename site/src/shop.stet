@@ -57,16 +57,18 @@ pub fn give_up(chosen: Choice) -> Bool {
 
 live other_tabs = storage.watch(keeper.storage_key, on.outside_change: _ = catch_up())
 
-// A tab can miss what another does, so each move in a run begins with this. If it returns true,
-// the move was meant for a purse that has since changed, and isn't made.
 fn catch_up() -> Bool {
   was_behind = vault.catch_up()
   if was_behind { turn_to_purse() }
   was_behind
 }
 
+// A tab can miss what another does, so each move begins with this. If the tab has to catch up, the
+// move was meant for a purse that has since changed, and isn't made.
+fn was_up_to_date() -> Bool { not catch_up() }
+
 pub fn go_on() {
-  if not catch_up() { vault.go_on() }
+  if was_up_to_date() { vault.go_on() }
 }
 
 // The last handful may end the run as it lands, and then there's nothing to ask.
@@ -86,11 +88,11 @@ fn turn_to_purse() {
 }
 
 pub fn open_trap() {
-  if not catch_up() { announce(vault.open_trap()) }
+  if was_up_to_date() { announce(vault.open_trap()) }
 }
 
 pub fn close_trap() {
-  if not catch_up() { vault.close_trap() }
+  if was_up_to_date() { vault.close_trap() }
 }
 
 pub fn put_back() { vault.put_back() }
