@@ -81,4 +81,8 @@ h1 em { display: block; font-size: 1.75em; font-weight: 700; color: var(--gold) 
   .tools { grid-area: header; align-self: center; margin: 0; z-index: 1 }
   .front { padding-bottom: 22svh; background: none; z-index: 1 }
   .week { margin-left: 0 }
+
+  /* The accounts need more room than there is under the machine. */
+  .closed .till { grid-area: 3 / 2 / auto / span 2 }
+  .closed .week { grid-area: 4 / 2 / auto / span 2; margin-left: auto; margin-right: auto }
 }

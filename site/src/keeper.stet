@@ -19,7 +19,7 @@ fn stored() -> Text? { Storage.get(:local, storage_key) }
 
 fn decode(text: Text?) -> Run? { json.try_decode<Run>(try text) }
 
-fn warn(notice: Str) { toasts.show(notice, kind: :warning, duration: 15s) }
+fn warn(notice: Str) { toasts.show(notice, kind: :warning, duration: 10s) }
 
 task check_first_reading { discard_if_unreadable() }
 

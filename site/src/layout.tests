@@ -1,5 +1,8 @@
-import test_tabs { BrowserTab, css, wait }
-import ./player { choose_day, cut, halve_monday, marked, open_shop }
+import test_tabs { BrowserTab, becomes_true, css, wait }
+import ./helpers { run_at, take_par, whole_purse }
+import ./player {
+  accounts, choose_day, cut, end_run, halve_monday, marked, open_kept_run, open_shop,
+}
 
 with test_tabs
 
@@ -30,10 +33,11 @@ fn windows_that_do_not_fit(tab: BrowserTab) -> List<Text> {
   for width in [320, 390, 480, 520, 568, 667, 800, 896, 897, 1280] {
     for height in [300, 375, 470, 512, 513, 900] {
       tab.resize(width, height)
-      parts = tab.bounding_boxes(css("main :is(h1, .stage, .news, .receipt, button)"))
+      parts =
+        tab.bounding_boxes(css("main :is(h1, .stage, .news, .receipt, button):not(.receipt *)"))
       is_cut_off = parts.any(part => min(part.x, part.y) < 0.0 or part.x + part.width > F64(width))
       is_covered = parts.any(part => parts.count(other => part.overlaps(other)) > 1)
-      spills = tab.overflows_horizontally(css("main :is(h1, .news, .receipt, button)"))
+      spills = tab.overflows_horizontally(css("main :is(h1, .news, .receipt, .takings, button)"))
       if is_cut_off or is_covered or spills { misfits.push("{width}x{height}") }
     }
   }
@@ -79,4 +83,32 @@ test "the ranges in a hint and in a lesson are kept whole too" {
 
   expect tab.texts(css(".news")) == ["A false ring from coins 1–4. That clears coins 5–8."]
   expect tab.texts(css(".news .range")) == ["1–4.", "5–8."]
+}
+
+// Sunday has the longest till roll, and the second Tuesday leads to the longest name.
+test "no part of a run is cut off or covered, at a solved purse or at closing time" {
+  set_time_limit(300s)
+  var run = run_at(each(6, 8))
+  take_par(edit run)
+  tab = open_kept_run(run)
+  var misfits = windows_that_do_not_fit(tab).map(size => "{size} when solved")
+  end_run(tab)
+  expect becomes_true(10s, () => accounts(tab).size == run.purse() + 1)
+  misfits += windows_that_do_not_fit(tab).map(size => "{size} when closed")
+  expect misfits == []
+}
+
+test "a run's week, score and drops left are in view with the machine and its button" {
+  set_time_limit(120s)
+  var run = run_at(12)
+  for _ in 0..8 { run.spend(whole_purse(run)) }
+  tab = open_kept_run(run)
+  for (width, height) in [(1280, 800), (1366, 620), (844, 390), (390, 660), (320, 560)] {
+    tab.resize(width, height)
+    for part in [".plate", ".stock", "#trap"] {
+      box = tab.bounding_box(css(part))
+      expect box.x >= 0.0 and box.x + box.width <= F64(width)
+      expect box.y >= 0.0 and box.y + box.height <= F64(height)
+    }
+  }
 }

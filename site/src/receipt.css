@@ -1,5 +1,6 @@
 .receipt {
   position: relative;
+  container-type: inline-size;
   padding: 1.25rem 1.1rem 1.1rem;
   color: var(--ink);
   background: linear-gradient(#d8c9a6, var(--paper) 1.5rem);
@@ -47,6 +48,16 @@ dl div { display: flex; justify-content: space-between }
 dt { color: inherit; font-size: inherit; font-weight: 400 }
 dd { margin: 0; font-weight: 700 }
 
-.end-run { width: 100%; margin-top: 0.6rem; border: 1px solid #33261a88; color: var(--ink); background: none }
+.end-run {
+  width: 100%;
+  height: auto;
+  margin-top: 0.6rem;
+  padding: 0.3rem;
+  border: 1px solid #33261a88;
+  color: var(--ink);
+  background: none;
+  white-space: normal;
+}
+
 .end-run:hover { background: #33261a14 }
 .receipt:has(.end-run) .roll { max-height: max(3rem, 100svh - 31rem) }

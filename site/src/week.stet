@@ -74,6 +74,13 @@ view Best(drops: Size, stars: Size) {
   <small class="best">"best {drops}"</small>
 }
 
+fn start_again() {
+  shop.move_on(:run)
+
+  // On a phone, the player has scrolled down to read the accounts.
+  Window.scroll_to("shop")
+}
+
 // These take the place of the trap's button when a day is over.
 pub view NextSteps() {
   live next: Choice = if vault.game.day.next() is some(day) { :day(day) } else { :run }
@@ -81,7 +88,7 @@ pub view NextSteps() {
   <div class="next-steps">
     if shop.is_closed {
       // This doesn't take the focus, or one more press of Space would sweep the accounts away.
-      <button class="primary" on.click={shop.move_on(:run)}>"Start a new run"</button>
+      <button class="primary" on.click={start_again()}>"Start a new run"</button>
     } else if shop.run is some(run) {
       <button class="primary" autofocus on.click={shop.go_on()}>
         "On to {day_of(run.purse() + 1).title}"
