@@ -71,12 +71,14 @@ function takeOverFrames() {
   }
 }
 
-// Opens the site in a browser that has no scores.
-export async function openTab() {
-  const { browserContextId } = await send("Target.createBrowserContext")
+// Opens the site in a browser that has no scores, or else in that of the tab that it's `beside`.
+// `script` runs before the page's own.
+export async function openTab({ beside, script = "" } = {}) {
+  const { browserContextId } = beside ?? (await send("Target.createBrowserContext"))
   const { targetId } = await send("Target.createTarget", { url: "about:blank", browserContextId })
   const { sessionId } = await send("Target.attachToTarget", { targetId, flatten: true })
   const tab = {
+    browserContextId,
     send: (method, params) => send(method, params, sessionId),
     next: event => next(`${sessionId} ${event}`),
     async run(expression) {
@@ -96,7 +98,7 @@ export async function openTab() {
     space: type => tab.send("Input.dispatchKeyEvent", { type, key: " ", code: "Space", windowsVirtualKeyCode: 32 }),
   }
   await tab.send("Page.enable")
-  await tab.send("Page.addScriptToEvaluateOnNewDocument", { source: `(${takeOverFrames})()` })
+  await tab.send("Page.addScriptToEvaluateOnNewDocument", { source: `(${takeOverFrames})(); ${script}` })
   await Promise.all([tab.next("Page.loadEventFired"), tab.send("Page.navigate", { url: site })])
   await tab.waitFor(".reading", "Monday")
   return tab

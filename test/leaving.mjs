@@ -97,3 +97,47 @@ test("a reload asks while the first handful falls, and it lands once", async () 
   assert.deepEqual(roll, [`A ${rangTrue} ring from coins 1–4.`])
   assert.equal((await tab.texts(".machine .coin.good")).join(), rangTrue ? "1,2,3,4" : "5,6,7,8")
 })
+
+async function openRun(options) {
+  const tab = await openTab(options)
+  await tab.run(`document.querySelector(".run").click()`)
+  await tab.waitFor(".stock .figure", "8")
+  return tab
+}
+
+// A question would stop the page from going, and the test would fail as it waited.
+const leave = (tab, wayOut) => Promise.all([tab.next("Page.loadEventFired"), wayOut(tab)])
+
+test("a reload from a run asks nothing, and the falling handful has landed once", async () => {
+  const tab = await openRun()
+  await gather(tab, 1, 4)
+  await tab.space("keyUp")
+  await leave(tab, reload)
+  await tab.waitFor(".stock .figure", "7")
+  await tab.wait(2000)
+  assert.equal((await tillRoll(tab)).length, 1)
+})
+
+test("a page that Back brings out of memory has caught up with another tab", async () => {
+  const tab = await openRun()
+  await cut(tab, 1, 4)
+  await tab.run("window.isSamePage = true")
+  await leave(tab, waysOut["going to another page"])
+
+  const other = await openTab({ beside: tab })
+  await cut(other, 5, 2)
+  await tab.send("Page.bringToFront")
+  await Promise.all([tab.next("Page.frameNavigated"), tab.run("setTimeout(() => history.back())")])
+  assert.equal(await tab.run("window.isSamePage"), true)
+  await tab.waitFor(".stock .figure", "6")
+  assert.deepEqual(await tillRoll(tab), await tillRoll(other))
+})
+
+test("a browser that refuses all storage plays a run, and staying at its question keeps it", async () => {
+  const refuse = `{ get() { throw new DOMException("denied", "SecurityError") } }`
+  const tab = await openRun({ script: `Object.defineProperty(window, "localStorage", ${refuse})` })
+  await cut(tab, 1, 4)
+  await answer(tab, reload, { leaves: false })
+  await cut(tab, 5, 2)
+  assert.deepEqual(await tab.texts(".stock .figure, .plate"), ["6", "Week 1 · Score 0 · Not saved"])
+})
