@@ -141,3 +141,14 @@ test("a browser that refuses all storage plays a run, and staying at its questio
   await cut(tab, 5, 2)
   assert.deepEqual(await tab.texts(".stock .figure, .plate"), ["6", "Week 1 · Score 0 · Not saved"])
 })
+
+test("a run plays on if the browser begins to refuse storage in the middle of it", async () => {
+  const tab = await openRun()
+  await cut(tab, 1, 4)
+  await tab.run(`for (const method of ["getItem", "setItem", "removeItem"]) {
+    Storage.prototype[method] = () => { throw new DOMException("denied", "SecurityError") }
+  }`)
+  await cut(tab, 5, 2)
+  assert.deepEqual(await tab.texts(".stock .figure, .plate"), ["6", "Week 1 · Score 0 · Not saved"])
+  await answer(tab, reload, { leaves: false })
+})

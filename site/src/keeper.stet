@@ -5,13 +5,16 @@ import ./run { Run }
 
 pub const storage_key = "run"
 
+const unsaved_notice =
+  "This browser can’t save your run. You can play on, but leaving the page will lose it."
+
 // What the browser held when this tab last read or wrote it.
 var last_seen = stored()
 
 pub var run: Run? = decode(@last_seen)
 pub live unfinished: Run? = if @run is some(run) and not run.is_over() { run } else { none }
 
-// The browser refused the latest save, so only this tab has the run.
+// The browser has refused to keep the run, so only this tab has it.
 var has_failed = false
 pub live is_at_risk = @has_failed and @unfinished is not none
 
@@ -38,6 +41,12 @@ pub fn read_again() {
   text = stored()
   if text == @last_seen or @is_at_risk { return }
   if text is none and @unfinished is not none {
+    // Storage that's refused looks empty too, but then even a removal fails.
+    if not Storage.set(:local, storage_key, none) {
+      @has_failed = true
+      return warn(unsaved_notice)
+    }
+
     warn("Your run is no longer saved in this browser.")
   }
 
@@ -59,7 +68,5 @@ pub fn keep(latest: Run) {
 
   // After a reload, the older copy would give drops back or revive a finished run.
   remove_last_seen()
-  if @is_at_risk and not has_warned {
-    warn("This browser can’t save your run. You can play on, but leaving the page will lose it.")
-  }
+  if @is_at_risk and not has_warned { warn(unsaved_notice) }
 }
