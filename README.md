@@ -54,7 +54,7 @@ These must always hold:
 The browser keeps one run, and saves it as each handful is let go. While it's unfinished, the page opens on it, and a handful that was falling has landed. So leaving the page asks nothing. Nor does choosing a day, which sets the run aside.
 
 - A second tab, or a page that Back brings back, catches up before a handful can be dropped. If that happens during a press, the coins are put back at no cost.
-- **If the browser can't keep the run,** it plays on in that tab alone, the page says so, and leaving asks first, even from another day. The last copy that was saved is removed, since going back to it would return drops. So a player who leaves loses the run. Each later move tries to save it again, but never over a run that another tab has begun.
+- **If the browser can't keep the run,** it plays on in that tab alone, the page says so, and leaving asks first, even from another day. The last copy that was saved is removed, since going back to it would return drops. So a player who leaves loses the run, and other tabs lose it at once. Each later move tries to save it again, but never over a run that another tab has begun. A browser that refuses even the removal may later bring that older copy back.
 - A kept run that can't be read is discarded with a notice, and the best scores survive. A tab whose run has gone from the browser says so, and opens an ordinary day.
 - **Nothing stops a player who reads or edits the browser's storage,** which holds the fakes and the drops.
 - A browser has no lock on its storage, and writes it to disk a little later. So it may lose a move if two tabs make one within a few milliseconds, or the latest moves if it's killed.
@@ -78,15 +78,26 @@ The browser keeps one run, and saves it as each handful is let go. While it's un
 **3. The fakes never change during a round.** It's proved that:
 
 - A purse hides as many fakes as its day states, and no move changes them, except a new deal (`Round`, `Game`).
-- From when the first handful is let go until the purse is solved, the only move that deals is giving up, and the page makes it only after a yes in a dialog (`Game.move_on`, app.stet).
+- From when an ordinary round's first handful is let go until the purse is solved, the only move that deals is giving up, and the page makes it only after a yes in a dialog (`Game.move_on`, app.stet).
 - No move loses or alters a drop, except a new deal (`Game`).
 
 The compiler checks that there's no way round those moves:
 
 - The game is a var in vault.stet, and only a var's own file can change it. So no other file, shop.stet included, can put another game in its place, whether that's a new one, one that was given up, or an earlier copy of the same round.
 - Only `vault.give_up` can give up a purse. It asks the question itself, so its callers can't reuse a yes (app.stet).
-- Coins can only be dropped through vault.stet, so another file can't play a copy of the game instead (app.stet).
-- Apart from the first game, only the days' buttons and the two that follow a finished day can deal (app.stet).
+- Coins can only be dropped through vault.stet, so another file can't play a copy of the game instead. The one exception rings the handfuls that a run has already paid for (app.stet).
+- Apart from the first game, only the buttons for the days and the run, those that follow a finished purse, and catching up with another tab can deal (app.stet).
+
+**4. A run is played on one stock of drops.** It's proved that:
+
+- The drops left are the starting stock, plus what the purses have paid, less the handfuls that were let go, and never below zero. The closing accounts add up to them (`Run`, `Run.accounts`).
+- A purse pays its par, less one for each week gone, and at least 1 (`pay_of`). That the stock starts at 5, and which day and week a purse has, are only tested.
+- Letting go of a handful costs exactly one drop, and no other move costs any. The trap is never open without a drop to pay with (`Game`).
+- A run goes on exactly when its purse is solved and it hasn't been ended. No other move changes its fakes (`Run.go_on`, `Run`).
+- A run is over exactly when it was ended, or its last drop has left a coin unmarked, and no move changes it after that. It's only ended after a yes in a dialog (`comes_back_as_it_was`, `Run`, app.stet).
+- A run's purse is a `Game` like any other, so rules 1 and 2 cover it. Its saved text reads back as the same run, which has the same fakes, rings and marks (`reads_back`, `comes_back_as_it_was`).
+- The trap isn't opened or let go, and no run goes on, unless a check for another tab's moves has passed first (app.stet). That the check notices them is only tested.
+- Entering a run's score keeps the higher one and leaves the days alone, and a day's score leaves the best run alone (`Ledger`).
 
 **What the player is told.** It's proved that:
 
@@ -104,7 +115,8 @@ The compiler checks that there's no way round those moves:
 - The claims about the page assume Stet's experimental model of pages, and most claims cover only calls that don't panic.
 - They can't say when the first game is dealt, so `first_game` checks at run time that the page is still loading.
 - A move means a method of `Game` or `Round`, including one that's added later. A plain function in their own files could go round those claims, and there's none.
-- **Rule 3 still rests on reading vault.stet,** which has about 40 lines and no features. No claim would stop that file from assigning another game to its var, lending the var out, or dealing twice for one yes. It does none of these, and a test checks that no control brings back a purse that was given up.
+- **Rule 3 still rests on reading vault.stet,** which has about 110 lines. No claim would stop that file from assigning another game to its var, lending the var out, or dealing twice for one yes. It does none of these, and a test checks that no control brings back a purse that was given up.
+- **Rule 4's claims are about one run, and not about which copy of it a page has.** That each move is saved, and that a page takes the newest copy, rest on tests and on reading vault.stet and keeper.stet. The compiler checks that only vault.stet begins a run or hands one to keeper.stet.
 
 ## What's only tested
 
@@ -116,8 +128,10 @@ The compiler checks that there's no way round those moves:
 - That the browser asks just while a round is under way, and what staying and leaving do. A page test's tab always agrees to leave, so test/leaving.mjs also stays at a real Chromium's question, after a reload, a close and a move to another page.
 - That moving to another window puts the coins back. That script sends the page the browser's blur event, in place of a real second window.
 - That half speed earns the same stars and record.
+- A run's score and its best, and that it has no hints or stars.
+- That no reload, other tab or other day alters a run. Page tests also use tabs that miss each other's moves, full storage and damaged runs. The script tries Chromium's own Back button, and storage that's refused.
 - The controls and the saving. Page tests play whole days, interrupt gestures, use the other controls while a handful gathers or falls, overlap the keys and the mouse, and play in two tabs at once.
-- That no part is cut off or covered, in 60 window sizes, at the start of a day, after a drop and at the end.
+- That no part is cut off or covered, in 60 window sizes, at the start of a day, after a drop and at the end, and in a run at a solved purse and at closing time.
 - Which tones are played and when, with a fake speaker. The first touch on a touch screen has no ticks, since the browser allows no sound until it ends.
 - What the page draws, including that it shows the proved rings, marks and odds, and that the coin at the arrow is the one that's caught. The zigzags are read back through a round of Saturday, and with up to ten crossing at once.
 
@@ -129,15 +143,16 @@ It's all in site/src, apart from the script in test/, which needs Node and Chrom
 
 | Part | Files |
 |-|-|
-| The rules, which have no vars or views | handful, layouts, evidence, round, track, game, clues, advice, days, ledger |
+| The rules, which have no vars or views | handful, layouts, evidence, round, track, run, game, clues, advice, days, ledger |
 | Positions and sentences | geometry, poses, flight, words |
-| State, input and sound | vault, shop, scores, preferences, controls, tools, sounds, speaker |
-| Views | app, machine, slate, dial, coin, ripple, scenery, cat, receipt, week, help |
+| State, input and sound | vault, keeper, shop, scores, preferences, controls, tools, sounds, speaker |
+| Views | app, machine, slate, dial, coin, ripple, scenery, cat, receipt, takings, week, help |
 
-The page uses Stet's look, icons, dialog, tooltips and shortcuts. It leaves out these parts:
+The page uses Stet's look, icons, dialog, tooltips and shortcuts, data_table for the closing accounts, and toasts for trouble with saving a run. It leaves out these parts:
 
-- **data_table,** since the till roll is a drawing of the drops, with nothing to sort or filter.
+- **data_table,** for the till roll, since that's a drawing of the drops, with nothing to sort or filter.
 - **tabs,** since their arrow keys select at once, and choosing a day gives up the round.
-- **toasts,** since a result has to stay beside the button until the next drop.
+- **toasts,** for results, since a result has to stay beside the button until the next drop.
 - **shortcuts,** for Space alone, since it doesn't hear a key being let go.
 - **router.ask_before_leaving,** since a falling handful has to land before the page knows whether to ask.
+- **storage.slot,** for the run, since keeper.stet has to remove a copy that's unreadable or out of date.

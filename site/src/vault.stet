@@ -1,6 +1,7 @@
 // Holds the game that's being played. Only a var's own file can change it, so other files can make
 // these moves, but can't put another game in its place. Keep it so: nothing here assigns `game` or
-// lends it out, and each pub function makes one move. Features belong in shop.stet.
+// lends it out, and each pub function makes one move. It also saves each move in a run.
+// Features belong in shop.stet.
 import widgets/dialog
 import ./days { Day }
 import ./game { Deal, Game, Landing }
