@@ -11,13 +11,27 @@ It's written in Stet, whose pages are experimental. It has only been tried in Ch
 ## How to play
 
 - **Hold** the button or Space to open the trap, which catches each coin that passes the arrow. **Let go** to drop them together.
-- A clean ripple means that all are good, and a jagged one that at least one is a fake. The coins go back to their places with all that's now proved marked on them. A chalk zigzag runs beside a stretch that still hides a fake.
+- A clean ripple means that all are good, and a jagged one that at least one is a fake. The coins go back to their places with all that's now proved marked on them, except that an exposed fake is nailed to the counter. A chalk zigzag runs beside a stretch that still hides a fake.
 - While you hold, the dial gives the chance of a false ring. A handful tells you most near 50%.
 - Each drop speeds the track up, to at most 5.2 coins a second. There's no clock, and no way to lose an ordinary round.
 - The week runs from Monday's 1 fake in 8 coins to Sunday's 4 in 24, and any day can be chosen. Par earns three stars, up to two drops more earn two, and any other finish earns one.
 - **H** gives a hint, **S** halves the speed, **M** mutes, and **?** opens the help.
 
 A press that catches nothing costs no drop. Nor does one that's interrupted, as by leaving the window or opening a dialog. The browser keeps each day's best score, unless you had a hint. Half speed earns the same stars and records.
+
+### Nailed fakes
+
+As soon as a fake is exposed, whether or not it was in the last handful, it leaves the track and is nailed to the counter. It stays there until new coins are dealt, in ordinary rounds and runs alike. These must always hold:
+
+- The coins nailed to the counter are just the fakes that you've exposed in this purse, and the trap never catches one.
+- A press that catches no coin costs no drop.
+
+Its place on the track stays empty, so the other coins keep their numbers and places, and a lap takes as long as before. The open trap catches nothing from an empty place, and makes no tick for it. It catches every other coin, including those that are marked good.
+
+- A handful can reach across an empty place, and so can a hint or a zigzag. The white ring goes to the next coin that can be caught.
+- A handful of everything that's still rolling is called, say, "all 9 coins on the track".
+- Nailed coins go from left to right in the order that they were exposed, so none has to move for another.
+- A run that was saved before fakes were nailed keeps its rings, even for a handful that had an exposed fake in it.
 
 ### Leaving a round
 
