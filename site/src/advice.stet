@@ -76,8 +76,8 @@ pub fn most_even_cut(evidence: Evidence) -> Handful? {
       ringing_false += count
       left = max(ringing_false, total - ringing_false)
       size = place + 1
-      if (left, size) < (fewest_left, best?.size else 0) {
-        best = Handful { first, size, coin_count: evidence.coin_count }
+      if (left, size) < (fewest_left, best?.span else 0) {
+        best = Handful { first, span: size, coin_count: evidence.coin_count }
         fewest_left = left
       }
     }
@@ -89,7 +89,7 @@ pub fn most_even_cut(evidence: Evidence) -> Handful? {
 // For each place in a lap that begins at `first`, how many layouts have their first fake there.
 // That gives the odds of every cut from that coin in one pass over the layouts.
 fn first_fake_counts(evidence: Evidence, first: Size) -> List<Int> {
-  lap = Handful { first, size: evidence.coin_count, coin_count: evidence.coin_count }.coins()
+  lap = Handful { first, span: evidence.coin_count, coin_count: evidence.coin_count }.coins()
   var counts = List.filled(lap.size, 0)
   for layout in evidence.possible {
     if lap.find_where(coin => layout[coin]) is some(place) { counts[place] += 1 }

@@ -33,7 +33,7 @@ fn best_possible(evidence: Evidence) -> (Size, Size)? {
   count = evidence.coin_count
   cuts = List.filled_by(count * count, index => Handful {
     first: index % count,
-    size: index / count + 1,
+    span: index / count + 1,
     coin_count: count,
   })
 
@@ -42,13 +42,13 @@ fn best_possible(evidence: Evidence) -> (Size, Size)? {
 
 fn merit(evidence: Evidence, handful: Handful) -> (Size, Size) {
   odds = odds_of(evidence, handful)
-  (max(odds.ringing_true, odds.ringing_false), handful.size)
+  (max(odds.ringing_true, odds.ringing_false), handful.span)
 }
 
 test "no cut beats the hint, whatever was dropped before" (seed: u8, cuts: List<(u8, u8)>) {
   var round = Round.deal(7, seed % 3 + 1, seed)
   for (first, size) in cuts {
-    _ = round.drop(Handful { first: first % 7, size: size % 7 + 1, coin_count: 7 })
+    _ = round.drop(Handful { first: first % 7, span: size % 7 + 1, coin_count: 7 })
     hinted = most_even_cut(round.evidence).map(handful => merit(round.evidence, handful))
     expect hinted == if round.is_solved() { none } else { best_possible(round.evidence) }
   }

@@ -30,7 +30,7 @@ pub fn open_clues(drops: [Drop], marks: [Mark]) -> List<Clue> {
 
   stretches = drops.filter_map(drop => unexplained_part(drop, marks))
   var clues = List<Clue>()
-  for stretch in stretches.sorted_by(handful => handful.size) {
+  for stretch in stretches.sorted_by(handful => handful.span) {
     // A stretch says nothing new if a shorter one inside it already holds a fake.
     if clues.any(clue => clue.stretch.coins().all(coin => stretch.has(coin))) { continue }
     clues.push(Clue { stretch, lane: free_lane(clues, stretch) })
@@ -54,7 +54,7 @@ fn unexplained_part(drop: Drop, marks: [Mark]) -> Handful? {
   if not drop.rang_false or coins.any(coin => marks[coin] == :fake) { return none }
   from = try coins.find_where(coin => marks[coin] == :unknown)
   to = try coins.find_last_where(coin => marks[coin] == :unknown)
-  Handful { ..drop.handful, first: coins[from], size: to - from + 1 }
+  Handful { ..drop.handful, first: coins[from], span: to - from + 1 }
 }
 
 fn free_lane(clues: [Clue], stretch: Handful) -> Size {

@@ -26,7 +26,7 @@ test "the marks and the clues say exactly what the drops did" (seed: u8, cuts: L
   var round = Round.deal(9, 3, seed)
   every_layout = copy round.evidence.possible
   for (first, size) in cuts {
-    _ = round.drop(Handful { first: first % 9, size: size % 4 + 1, coin_count: 9 })
+    _ = round.drop(Handful { first: first % 9, span: size % 4 + 1, coin_count: 9 })
     marks = round.marks()
     clues = open_clues(round.evidence.drops, marks)
     expect every_layout.filter(layout => agrees(layout, marks, clues)) == round.evidence.possible

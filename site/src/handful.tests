@@ -1,4 +1,4 @@
-const round_the_end = Handful { first: 4, size: 3, coin_count: 6 }
+const round_the_end = Handful { first: 4, span: 3, coin_count: 6 }
 
 test "a handful runs on from the last coin to the first" {
   expect round_the_end.coins() == [4, 5, 0]

@@ -19,15 +19,15 @@ pub fn handful_from(picture: Str) -> Handful {
   size = picture.bytes.count(coin => coin != '.')
   for first in 1..coin_count {
     if picture[first] != '.' and picture[first - 1] == '.' {
-      return Handful { first, size, coin_count }
+      return Handful { first, span: size, coin_count }
     }
   }
 
-  Handful { first: 0, size, coin_count }
+  Handful { first: 0, span: size, coin_count }
 }
 
 pub fn whole_purse(run: Run) -> Handful {
-  Handful { first: 0, size: run.day().coin_count, coin_count: run.day().coin_count }
+  Handful { first: 0, span: run.day().coin_count, coin_count: run.day().coin_count }
 }
 
 // The even cuts that would solve the run's latest purse.

@@ -7,10 +7,10 @@ test "a deal hides the stated number of fakes, and any coin may be one" {
 
 test "halving finds one fake among eight coins in three drops" {
   var round = Round(List.filled_by(8, coin => coin == 5))
-  expect not round.drop(Handful { first: 0, size: 4, coin_count: 8 }).rang_false
-  expect round.drop(Handful { first: 4, size: 2, coin_count: 8 }).rang_false
+  expect not round.drop(Handful { first: 0, span: 4, coin_count: 8 }).rang_false
+  expect round.drop(Handful { first: 4, span: 2, coin_count: 8 }).rang_false
   expect not round.is_solved()
-  expect not round.drop(Handful { first: 4, size: 1, coin_count: 8 }).rang_false
+  expect not round.drop(Handful { first: 4, span: 1, coin_count: 8 }).rang_false
   expect round.is_solved() and round.marks().find(:fake) == 5
 }
 

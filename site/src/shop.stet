@@ -119,7 +119,7 @@ task keep_rolling {
 fn advance(milliseconds: Size) {
   (caught_before, was_over) = (@caught, @is_over)
   announce(vault.advance(milliseconds, @speed))
-  if @caught is some(handful) and handful != caught_before { sounds.catch_coin(handful.size) }
+  if @caught is some(handful) and handful != caught_before { sounds.catch_coin(handful.span) }
   if @is_over and not was_over and not @is_closed {
     sounds.award(vault.game.day.stars(@drop_count))
   }

@@ -56,7 +56,7 @@ view Clues() {
 fn zigzag(stretch: Handful, middle: F64, swing: F64) -> Text {
   start =
     geometry.starting_place(stretch.first, stretch.coin_count) - overhang / F64(stretch.coin_count)
-  laps = (F64(stretch.size - 1) + 2.0 * overhang) / F64(stretch.coin_count)
+  laps = (F64(stretch.span - 1) + 2.0 * overhang) / F64(stretch.coin_count)
   strokes = (laps * tau * middle / stroke_length).to_int_clamped(2, 200)
   corners = List.filled_by(strokes + 1, corner => {
     reach = if corner % 2 == 0 { middle + swing } else { middle - swing }

@@ -28,7 +28,7 @@ pub spec fn Track.was_open_for(self, turn: Int) -> Bool {
 
 // This is the first turn that the trap was open for, and the handful is its coin and the next few.
 pub spec fn Track.gathered_from(self, turn: Int, handful: Handful) -> Bool {
-  not @was_open_for(turn - 1) and every place in 0..handful.size {
+  not @was_open_for(turn - 1) and every place in 0..handful.span {
     @was_open_for(turn + place) and handful.counting(place) == @coin_with(turn + place)
   }
 }
@@ -53,7 +53,7 @@ pub fn Track.roll(edit self, distance: Size) {
 
   // A handful only ever grows at its end.
   claim if old @caught() is some(before) {
-    @caught() is some(after) and after.first == before.first and after.size >= before.size
+    @caught() is some(after) and after.first == before.first and after.span >= before.span
   }
 
   @distance += distance
@@ -85,9 +85,9 @@ pub fn Track.caught(self) -> Handful? {
   }
 
   before = (try @opened_at) / spacing
-  size = min(@passed() - before, @coin_count)
-  if size == 0 { return none }
-  handful = Handful { first: before % @coin_count, size, coin_count: @coin_count }
+  span = min(@passed() - before, @coin_count)
+  if span == 0 { return none }
+  handful = Handful { first: before % @coin_count, span, coin_count: @coin_count }
   prove @gathered_from(before, handful)
   handful
 }

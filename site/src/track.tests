@@ -4,7 +4,7 @@ test "a coin is caught just as it reaches the open trap" {
   track.roll(spacing - 1)
   expect track.caught() is none
   track.roll(1)
-  expect track.caught() == Handful { first: 0, size: 1, coin_count: 8 }
+  expect track.caught() == Handful { first: 0, span: 1, coin_count: 8 }
   expect track.rolled_since_catch(0) == 0 and track.next_coin() == 1
 }
 

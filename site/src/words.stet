@@ -35,7 +35,7 @@ pub fn name_coins(coins: [Size]) -> Text {
 }
 
 fn name_handful(handful: Handful) -> Text {
-  if handful.size == handful.coin_count { return "all {handful.size} coins" }
+  if handful.span == handful.coin_count { return "all {handful.span} coins" }
   name_coins(handful.coins())
 }
 

@@ -61,7 +61,7 @@ test "any choice of ten coins reads back from its name, unless it's long enough 
 test "a whole purse is called all its coins, whichever came first" {
   coin_count = each(8, 24)
   for first in 0..coin_count {
-    handful = Handful { first, size: coin_count, coin_count }
+    handful = Handful { first, span: coin_count, coin_count }
     expect result_of(Drop { handful, rang_false: true })
       == "A false ring from all {coin_count} coins."
   }
@@ -70,7 +70,8 @@ test "a whole purse is called all its coins, whichever came first" {
 test "any other handful of the largest purse reads back from its result, in the order that it fell" {
   for first in 0..24 {
     for size in 1..24 {
-      said = result_of(Drop { handful: Handful { first, size, coin_count: 24 }, rang_false: true })
+      said =
+        result_of(Drop { handful: Handful { first, span: size, coin_count: 24 }, rang_false: true })
       expect coins_in(said.replace(".", "")) == List.filled_by(size, place => (first + place) % 24)
     }
   }
@@ -94,9 +95,9 @@ fn plain_lesson(before: Evidence, after: Evidence, drop: Drop) -> Text {
   }
 
   clears_just_these =
-    cleared.size == drop.handful.size and cleared.all(coin => drop.handful.has(coin))
+    cleared.size == drop.handful.span and cleared.all(coin => drop.handful.has(coin))
   if not drop.rang_false and clears_just_these and exposed.is_empty() {
-    return if drop.handful.size == 1 { "It’s good." } else { "They’re all good." }
+    return if drop.handful.span == 1 { "It’s good." } else { "They’re all good." }
   }
 
   if not cleared.is_empty() { news.push("clears {name_coins(cleared)}") }
@@ -108,7 +109,7 @@ test "each lesson of a round says what a player could" (seed: u8, cuts: List<(u8
   var round = Round.deal(7, seed % 3 + 1, seed)
   for (first, size) in cuts {
     before = copy round.evidence
-    drop = round.drop(Handful { first: first % 7, size: size % 7 + 1, coin_count: 7 })
+    drop = round.drop(Handful { first: first % 7, span: size % 7 + 1, coin_count: 7 })
     expect lesson(before, round.evidence) == plain_lesson(before, round.evidence, drop)
   }
 }
