@@ -42,7 +42,7 @@ fn best_possible(evidence: Evidence) -> (Size, Size)? {
 
 fn merit(evidence: Evidence, handful: Handful) -> (Size, Size) {
   odds = odds_of(evidence, handful)
-  (max(odds.ringing_true, odds.ringing_false), handful.span)
+  (max(odds.ringing_true, odds.ringing_false), handful.size())
 }
 
 test "no cut beats the hint, whatever was dropped before" (seed: u8, cuts: List<(u8, u8)>) {

@@ -99,7 +99,7 @@ view News() {
       }
       if shop.has_had_hint { " You had a hint, so this sets no record." }
     } else if shop.hint is some(handful) {
-      <strong class="hint"><Sentence text="Try {words.name_coins(handful.coins())}."/></strong>
+      <strong class="hint"><Sentence text="Try {words.list_coins(handful.coins())}."/></strong>
       " With a hint, this purse sets no record."
     } else if shop.last_drop is some(drop) {
       <strong class={if drop.rang_false { "false" } else { "true" }}>

@@ -50,11 +50,11 @@ pub proof fn each_clue_hides_a_fake(round: Round) {
 fn unexplained_part(drop: Drop, marks: [Mark]) -> Handful? {
   claim if result is some(stretch) { follows_from(stretch, drop, marks) }
 
-  coins = drop.handful.coins()
-  if not drop.rang_false or coins.any(coin => marks[coin] == :fake) { return none }
-  from = try coins.find_where(coin => marks[coin] == :unknown)
-  to = try coins.find_last_where(coin => marks[coin] == :unknown)
-  Handful { ..drop.handful, first: coins[from], span: to - from + 1 }
+  if not drop.rang_false or drop.handful.coins().any(coin => marks[coin] == :fake) { return none }
+  places = drop.handful.places()
+  from = try places.find_where(coin => drop.handful.has(coin) and marks[coin] == :unknown)
+  to = try places.find_last_where(coin => drop.handful.has(coin) and marks[coin] == :unknown)
+  Handful { ..drop.handful, first: places[from], span: to - from + 1 }
 }
 
 fn free_lane(clues: [Clue], stretch: Handful) -> Size {

@@ -13,6 +13,12 @@ test "a clue shrinks as its ends are cleared, and goes once a fake explains it" 
   expect clues_after(["xx....xx", "x......."]).is_empty()
 }
 
+test "a fake that was nailed doesn't explain a handful that reached across its place" {
+  expect clues_after(["..x.....", "xx-xx...", "o......."]) == [chalked(".x-xx...", 0)]
+  expect clues_after(["..x.....", ".x-xx...", ".o......"]).map(clue => clue.stretch.places())
+    == [[3, 4]]
+}
+
 test "a clue isn't repeated, or kept beside a sharper one" {
   expect clues_after(["xxxx....", ".xx.....", ".xx....."]) == [chalked(".xx.....", 0)]
 }

@@ -91,7 +91,7 @@ pub view TrapButton() {
     on.keydown.enter={hold_key(event)}
   >
     if shop.caught is some(handful) {
-      "Let go to drop {handful.span.with_noun("coin", "coins")}"
+      "Let go to drop {handful.size().with_noun("coin", "coins")}"
     } else if vault.game.track.is_open() {
       "Keep holding…"
     } else if not vault.game.can_pay() {

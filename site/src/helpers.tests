@@ -4,7 +4,7 @@ import ./handful { Handful }
 import ./run { Run }
 
 // Builds evidence from pictures of its drops. In "..xxx." three coins rang false, and in "o....o"
-// the last and the first rang true.
+// the last and the first rang true. A dash is an empty place that the handful reaches across.
 pub fn evidence_from(fake_count: Size, pictures: [Str]) -> Evidence {
   var evidence = Evidence(pictures[0].size, fake_count)
   for picture in pictures {
@@ -16,14 +16,15 @@ pub fn evidence_from(fake_count: Size, pictures: [Str]) -> Evidence {
 
 pub fn handful_from(picture: Str) -> Handful {
   coin_count = picture.size
-  size = picture.bytes.count(coin => coin != '.')
+  span = picture.bytes.count(coin => coin != '.')
+  nailed = List.filled_by(coin_count, coin => Size(coin)).filter(coin => picture[coin] == '-')
   for first in 1..coin_count {
     if picture[first] != '.' and picture[first - 1] == '.' {
-      return Handful { first, span: size, coin_count }
+      return Handful { first, span, coin_count, nailed }
     }
   }
 
-  Handful { first: 0, span: size, coin_count }
+  Handful { first: 0, span, coin_count, nailed }
 }
 
 pub fn whole_purse(run: Run) -> Handful {

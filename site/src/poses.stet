@@ -17,7 +17,7 @@ const milliseconds_to_pan = 180.0
 
 pub fn pose_of(coin: Size, track: Track, speed: Size, in_flight: Flight?) -> Pose {
   if track.caught() is some(handful) and handful.place_of(coin) is some(place) {
-    return dropping_to_pan(place, handful.span, track, speed)
+    return dropping_to_pan(place, handful.size(), track, speed)
   }
 
   home = on_track(coin, track)
@@ -47,7 +47,7 @@ fn fall_to_pan(place: Size, track: Track, speed: Size) -> F64 {
 }
 
 fn flying(place: Size, current: Flight, home: Pose) -> Pose {
-  row_size = F64(current.handful.span)
+  row_size = F64(current.handful.size())
   var landed =
     in_row(place, row_size, geometry.counter_level - 18.0, radius_on_counter, counter_width)
   if current.age < lands_at {

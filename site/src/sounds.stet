@@ -44,7 +44,7 @@ pub fn ring(drop: Drop) {
       play(:square, note, volume: 0.03, seconds: 0.15, delay: 0.17)
     }
   } else {
-    chime(bell_notes[..min(drop.handful.span, bell_notes.size)], 0.035)
+    chime(bell_notes[..min(drop.handful.size(), bell_notes.size)], 0.035)
   }
 }
 

@@ -25,18 +25,23 @@ fn parts_of(coins: [Size]) -> List<Text> {
 }
 
 pub fn name_coins(coins: [Size]) -> Text {
+  if parts_of(coins).size > most_parts_listed { "{coins.size} coins" } else { list_coins(coins) }
+}
+
+// A handful is always listed in full, however many empty places break it up.
+pub fn list_coins(coins: [Size]) -> Text {
   require not coins.is_empty()
 
   var parts = parts_of(coins)
-  if parts.size > most_parts_listed { return "{coins.size} coins" }
   noun = if coins.size == 1 { "coin" } else { "coins" }
   last = parts.remove(parts.size - 1)
   if parts.is_empty() { "{noun} {last}" } else { "{noun} {parts.join(", ")} and {last}" }
 }
 
 fn name_handful(handful: Handful) -> Text {
-  if handful.span == handful.coin_count { return "all {handful.span} coins" }
-  name_coins(handful.coins())
+  coins = handful.coins()
+  if coins.size + handful.nailed.size < handful.coin_count { return list_coins(coins) }
+  "all {coins.size} coins{if handful.nailed.is_empty() { "" } else { " on the track" }}"
 }
 
 pub fn result_of(drop: Drop) -> Text {

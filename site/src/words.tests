@@ -1,4 +1,4 @@
-import ./helpers { evidence_from }
+import ./helpers { evidence_from, handful_from }
 import ./round { Round }
 
 test "coins are named by their numbers, in runs" {
@@ -77,6 +77,17 @@ test "any other handful of the largest purse reads back from its result, in the 
   }
 }
 
+test "a handful is named without its empty places, and in full" {
+  (picture, name) = each(
+    ("oo-.......", "coins 1 and 2"),
+    (".o-ooo....", "coins 2 and 4–6"),
+    ("oo-oo-oo-o.o", "coins 12, 1, 2, 4, 5, 7, 8 and 10"),
+    ("oo-ooooooo", "all 9 coins on the track"),
+  )
+  expect result_of(Drop { handful: handful_from(picture), rang_false: false })
+    == "A true ring from {name}."
+}
+
 // What a player could say after a drop, from the coins and their marks alone.
 fn plain_lesson(before: Evidence, after: Evidence, drop: Drop) -> Text {
   if before.possible.all(layout => drop.handful.rings_false(layout) == drop.rang_false) {
@@ -95,9 +106,9 @@ fn plain_lesson(before: Evidence, after: Evidence, drop: Drop) -> Text {
   }
 
   clears_just_these =
-    cleared.size == drop.handful.span and cleared.all(coin => drop.handful.has(coin))
+    cleared.size == drop.handful.size() and cleared.all(coin => drop.handful.has(coin))
   if not drop.rang_false and clears_just_these and exposed.is_empty() {
-    return if drop.handful.span == 1 { "It’s good." } else { "They’re all good." }
+    return if drop.handful.size() == 1 { "It’s good." } else { "They’re all good." }
   }
 
   if not cleared.is_empty() { news.push("clears {name_coins(cleared)}") }
