@@ -6,11 +6,13 @@ import ./layouts { all_layouts, hides }
 pub data Drop { handful: Handful, rang_false: Bool }
 pub type Mark = unknown | good | fake
 
+// `nailed` has the fakes that have been exposed, in the order that they were.
 pub type Evidence {
   pub readonly coin_count: Size,
   pub readonly fake_count: Size,
   pub readonly drops: List<Drop>,
   pub readonly possible: List<Layout>,
+  pub readonly nailed: List<Size>,
 }
   // `possible` has every layout that fits the evidence, and no other.
   claim every layout in @possible { fits(layout, @coin_count, @fake_count, @drops) }
@@ -19,6 +21,11 @@ pub type Evidence {
   }
   // None is listed twice, so counting the list counts the possible answers.
   claim @possible.all_distinct(layout => layout)
+  // A coin is nailed once, as soon as no layout that fits has it good.
+  claim every coin: Size {
+    @nailed.has(coin) == (coin < @coin_count and every layout in @possible { layout[coin] })
+  }
+  claim @nailed.all_distinct(coin => coin)
 
 // A layout fits if it has the stated number of fakes, and each drop would have rung as it did.
 pub spec fn fits(layout: Layout, coin_count: Size, fake_count: Size, drops: [Drop]) -> Bool {
@@ -31,14 +38,28 @@ pub spec fn Evidence.allows(self, layout: Layout) -> Bool {
 }
 
 pub fn Evidence.new(coin_count: Size, fake_count: Size) -> Evidence {
-  Evidence { coin_count, fake_count, drops: [], possible: all_layouts(coin_count, fake_count) }
+  possible = all_layouts(coin_count, fake_count)
+  Evidence {
+    coin_count,
+    fake_count,
+    drops: [],
+    possible,
+    nailed: fake_in_all(possible, coin_count),
+  }
 }
 
 pub fn Evidence.add(edit self, drop: Drop) {
   claim @drops == old @drops + [drop]
+  claim @nailed[..old @nailed.size] == old @nailed
 
   @drops.push(drop)
   @possible.retain(layout => drop.handful.rings_false(layout) == drop.rang_false)
+  @nailed += fake_in_all(@possible, @coin_count).filter(coin => not @nailed.has(coin))
+}
+
+fn fake_in_all(layouts: [Layout], coin_count: Size) -> List<Size> {
+  coins = List.filled_by(coin_count, coin => Size(coin))
+  coins.filter(coin => layouts.all(layout => layout[coin]))
 }
 
 pub fn Evidence.could_be(self, coin: Size, is_fake: Bool) -> Bool {

@@ -34,3 +34,10 @@ test "a coin that two false handfuls share is a fake only if there are too few f
 test "fakes are exposed without a false ring if only they are left" {
   expect marks_after(2, [".oooo."]) == "xoooox"
 }
+
+test "a fake is nailed as it's exposed, dropped or not, and those before it keep their order" {
+  expect evidence_from(3, ["xx...."]).nailed.is_empty()
+  expect evidence_from(3, ["xx....", "....x."]).nailed == [4]
+  expect evidence_from(3, ["xx....", "....x.", "o....."]).nailed == [4, 1]
+  expect evidence_from(2, [".oooo."]).nailed == [0, 5]
+}

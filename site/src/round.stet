@@ -61,6 +61,13 @@ pub fn Round.is_solved(self) -> Bool {
   not @marks().has(:unknown)
 }
 
+// The coins on the counter are just the fakes that have been exposed, and no good coin is among them.
+pub proof fn nails_just_the_exposed(round: Round, coin: Size) {
+  spec is_nailed = round.evidence.nailed.has(coin)
+  claim is_nailed == (coin < round.evidence.coin_count and round.evidence.mark(coin) == :fake)
+  claim if is_nailed { round.layout()[coin] }
+}
+
 // The sentences take their coins from `coins_marked`, and not from `Round.marks`.
 pub proof fn names_coins_truly(round: Round, coin: Size) {
   require coin < round.evidence.coin_count
