@@ -23,6 +23,13 @@ pub type Game {
   claim every drop in @round.evidence.drops { drop.handful.coin_count == @day.coin_count }
   // The trap is shut while a handful falls, so the next one can't take its place.
   claim if @track.is_open() { @falling() is none }
+  // A nailed coin never falls, and it stays where it is until the next deal.
+  claim if @falling() is some(handful) {
+    every coin in @round.evidence.nailed { not handful.has(coin) }
+  }
+  claim every method except [move_on, give_up] {
+    @round.evidence.nailed[..old @round.evidence.nailed.size] == old @round.evidence.nailed
+  }
   // In a run, this is its latest purse, and it has been charged for just the handfuls released.
   claim if @run is some(run) { @day == run.day() and @round.layout() == run.layout() }
   claim if @run is some(run) { @released() == run.handfuls }
@@ -116,13 +123,25 @@ pub fn Game.give_up(edit self, deal: Deal) {
   self = Game(deal)
 }
 
+// The coins in the pan.
+pub fn Game.caught(self) -> Handful? {
+  // They're just those that reached the open trap, good or unmarked, and never an exposed fake.
+  claim every coin in 0..@day.coin_count {
+    (result is some(handful) and handful.has(coin))
+      == (@round.evidence.mark(coin) != :fake
+        and any turn: Size { @track.was_open_for(turn) and @track.coin_with(turn) == coin })
+  }
+
+  @track.caught(@round.evidence.nailed)
+}
+
 pub fn Game.can_pay(self) -> Bool { @run?.can_spend() else true }
 
 // Coins that are still on the counter hurry back, so that the player never has to wait for them.
 pub fn Game.open_trap(edit self) -> Landing? {
   claim @follows(old self, result) and @falling() is none
   claim @track.is_open() == (old @track.is_open() or (@can_pay() and not @round.is_solved()))
-  claim @track.caught() == old @track.caught()
+  claim @caught() == old @caught()
 
   landing = @fly_until(leaves_at)
   if @can_pay() and not @round.is_solved() { @track.open() }
@@ -131,7 +150,7 @@ pub fn Game.open_trap(edit self) -> Landing? {
 
 // Lets the handful fall. A trap that caught nothing costs no drop.
 pub fn Game.close_trap(edit self) {
-  claim if old @track.caught() is some(handful) {
+  claim if old @caught() is some(handful) {
     @released() == (old self).released() + [handful]
   } else {
     @released() == (old self).released()
@@ -142,10 +161,10 @@ pub fn Game.close_trap(edit self) {
   // In a run, a handful costs one drop, and an empty trap costs nothing.
   claim (@run is none) == (old @run is none)
   claim if old @run is some(was) and @run is some(now) {
-    if old @track.caught() is none { now == was } else { now.drops_left == was.drops_left - 1 }
+    if old @caught() is none { now == was } else { now.drops_left == was.drops_left - 1 }
   }
 
-  if @track.caught() is some(handful) {
+  if @caught() is some(handful) {
     if edit @run is some(run) { run.spend(handful) }
     @in_flight = Flight { handful }
   }

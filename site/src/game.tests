@@ -1,4 +1,4 @@
-import ./helpers { run_at, whole_purse }
+import ./helpers { handful_from, run_at, wednesday_run, whole_purse }
 
 // At this speed, a coin reaches the trap every 100 milliseconds.
 const quick = 10_000
@@ -70,4 +70,22 @@ test "ending a run puts back the coins in the pan, and the trap stays shut" {
   game.close_trap()
   _ = game.open_trap()
   expect not game.track.is_open() and game.run?.drops_left == 8
+}
+
+test "a run pays nothing for an empty place, and a handful across one comes back as it rang" {
+  var run = wednesday_run()
+  run.spend(handful_from("..x......."))
+  var game = Game(:run(run))
+  _ = game.advance(250, quick)
+  _ = game.open_trap()
+  _ = game.advance(100, quick)
+  game.close_trap()
+  expect game.run == run and game.in_flight is none
+
+  _ = game.advance(700, quick)
+  _ = game.open_trap()
+  _ = game.advance(400, quick)
+  game.close_trap()
+  expect game.land_now()?.drop == Drop { handful: handful_from("oo-o......"), rang_false: false }
+  expect game.run?.drops_left == 9 and game.run?.round().evidence == game.round.evidence
 }

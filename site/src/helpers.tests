@@ -27,6 +27,21 @@ pub fn handful_from(picture: Str) -> Handful {
   Handful { first: 0, span, coin_count, nailed }
 }
 
+// A run on its first Wednesday, whose fakes are coins 3 and 8.
+pub fn wednesday_run() -> Run {
+  for seed in 0..1000 {
+    var run = run_at(1)
+    take_par(edit run)
+    expect run.go_on(seed)
+    var round = run.round()
+    if ["..x.......", ".......x.."].all(picture => round.drop(handful_from(picture)).rang_false) {
+      return run
+    }
+  }
+
+  panic("no seed deals those fakes")
+}
+
 pub fn whole_purse(run: Run) -> Handful {
   Handful { first: 0, span: run.day().coin_count, coin_count: run.day().coin_count }
 }

@@ -84,9 +84,9 @@ view Coins() {
     <Coin
       number={index + 1}
       mark={mark}
-      pose={poses.pose_of(index, vault.game.track, shop.speed, vault.game.in_flight)}
+      pose={poses.pose_of(index, vault.game.track, shop.caught, shop.speed, vault.game.in_flight)}
       is_hinted={shop.hint?.has(index) else false}
-      is_next={index == vault.game.track.next_coin()}
+      is_next={index == shop.next_coin}
     />
   }
 }

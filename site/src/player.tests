@@ -30,6 +30,15 @@ pub fn wait_for_coin(tab: BrowserTab, number: Int) {
   expect becomes_true(30s, () => tab.texts(css(".coin.next")) == ["{number}"])
 }
 
+// Waits until the wheel is this many places into a lap. Place 3 passes the arrow at 3.0.
+pub fn turn_wheel_to(tab: BrowserTab, places: F64) {
+  place_count = F64(tab.count(css(".spoke")))
+  expect becomes_true(30s, () => {
+    laps = numbers_in(tab.attribute(css(".slate"), "transform") else "")[0] / 360.0
+    places <= (laps - laps.floor()) * place_count < places + 0.3
+  })
+}
+
 pub fn marked(tab: BrowserTab, mark: Str) -> List<Int> {
   tab.texts(css(".machine .coin.{mark}")).filter_map(number => number.to_int())
 }

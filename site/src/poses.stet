@@ -2,6 +2,7 @@
 import math { pi }
 import ./flight { Flight, ends_at, lands_at, leaves_at }
 import ./geometry { Point }
+import ./handful { Handful }
 import ./track { Track }
 
 // `spin` is how far the coin's rim has turned, in degrees.
@@ -15,9 +16,15 @@ const radius_on_counter = 27.0
 // A coin reaches the pan before the next one is caught, even at the top pace.
 const milliseconds_to_pan = 180.0
 
-pub fn pose_of(coin: Size, track: Track, speed: Size, in_flight: Flight?) -> Pose {
-  if track.caught() is some(handful) and handful.place_of(coin) is some(place) {
-    return dropping_to_pan(place, handful.size(), track, speed)
+pub fn pose_of(
+  coin: Size,
+  track: Track,
+  caught: Handful?,
+  speed: Size,
+  in_flight: Flight?,
+) -> Pose {
+  if caught is some(handful) and handful.place_of(coin) is some(place) {
+    return dropping_to_pan(place, handful.coins(), track, speed)
   }
 
   home = on_track(coin, track)
@@ -32,17 +39,17 @@ fn on_track(coin: Size, track: Track) -> Pose {
   Pose { center: geometry.on_wheel(place, orbit), radius, spin: place * 360.0 * orbit / radius }
 }
 
-fn dropping_to_pan(place: Size, size: Size, track: Track, speed: Size) -> Pose {
+fn dropping_to_pan(place: Size, row: [Size], track: Track, speed: Size) -> Pose {
   radius = geometry.coin_radius(track.coin_count)
   at_trap = Pose { center: geometry.on_wheel(0.0, geometry.rail_radius - radius), radius }
 
   // The row shuffles along to make room as its newest coin falls.
-  row_size = max(1.0, F64(size - 1) + fall_to_pan(size - 1, track, speed))
-  between(at_trap, in_pan(place, row_size), fall_to_pan(place, track, speed))
+  row_size = max(1.0, F64(row.size - 1) + fall_to_pan(row[row.size - 1], track, speed))
+  between(at_trap, in_pan(place, row_size), fall_to_pan(row[place], track, speed))
 }
 
-fn fall_to_pan(place: Size, track: Track, speed: Size) -> F64 {
-  rolled = track.rolled_since_catch(place) else panic("only an open trap has a catch")
+fn fall_to_pan(coin: Size, track: Track, speed: Size) -> F64 {
+  rolled = track.rolled_since_catch(coin) else panic("only an open trap has a catch")
   min(1.0, F64(rolled) / F64(speed) / milliseconds_to_pan)
 }
 

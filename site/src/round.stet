@@ -61,7 +61,8 @@ pub fn Round.is_solved(self) -> Bool {
   not @marks().has(:unknown)
 }
 
-// The coins on the counter are just the fakes that have been exposed, and no good coin is among them.
+// The coins on the counter are just the fakes that have been exposed, and no good coin is among
+// them.
 pub proof fn nails_just_the_exposed(round: Round, coin: Size) {
   spec is_nailed = round.evidence.nailed.has(coin)
   claim is_nailed == (coin < round.evidence.coin_count and round.evidence.mark(coin) == :fake)

@@ -29,7 +29,9 @@ pub live cleared_count = @marks.count(mark => mark == :good)
 pub live exposed_count = @marks.count(mark => mark == :fake)
 pub live drop_count = vault.game.round.evidence.drops.size
 pub live last_drop: Drop? = vault.game.round.evidence.drops.last()
-pub live caught = vault.game.track.caught()
+pub live nailed = vault.game.round.evidence.nailed
+pub live caught = vault.game.caught()
+pub live next_coin = vault.game.track.next_coin(@nailed)
 pub live is_ringing = vault.game.in_flight is some(current) and current.age >= flight.lands_at
 pub live is_solved = vault.game.round.is_solved()
 pub live is_over = (@is_solved or @is_run_over) and vault.game.in_flight is none
@@ -117,9 +119,12 @@ task keep_rolling {
 }
 
 fn advance(milliseconds: Size) {
-  (caught_before, was_over) = (@caught, @is_over)
+  (caught_before, was_over) = (@caught?.size() else 0, @is_over)
   announce(vault.advance(milliseconds, @speed))
-  if @caught is some(handful) and handful != caught_before { sounds.catch_coin(handful.span) }
+  if @caught is some(handful) and handful.size() > caught_before {
+    sounds.catch_coin(handful.size())
+  }
+
   if @is_over and not was_over and not @is_closed {
     sounds.award(vault.game.day.stars(@drop_count))
   }

@@ -1,5 +1,6 @@
 import test_tabs { BrowserTab, open_tab, wait }
-import ./player { choose_run, end_run, gather, halve_monday, let_go }
+import ./helpers { handful_from, wednesday_run }
+import ./player { choose_run, end_run, gather, halve_monday, let_go, open_kept_run, turn_wheel_to }
 
 // It fails the test if it's given a tone that the player wouldn't hear at once.
 data FakeSpeaker { is_prepared: Bool = false, is_held_back: Bool = false }
@@ -38,6 +39,23 @@ test "each coin that's caught ticks once, a little higher than the last" {
   tab = open_with_sound()
   ticks = tones_during(() => gather(tab, 1, 3))
   expect ticks.map(tone => tone.frequency) == [665.0, 710.0, 755.0]
+}
+
+test "an empty place makes no tick, and doesn't raise the next one" {
+  var run = wednesday_run()
+  run.spend(handful_from("..x......."))
+  tab = open_kept_run(run)
+  tab.press("m")
+  turn_wheel_to(tab, 2.5)
+  alone = tones_during(() => {
+    tab.key_down("space")
+    turn_wheel_to(tab, 3.5)
+    tab.key_up("space")
+    wait(1s)
+  })
+
+  expect alone.is_empty()
+  expect tones_during(() => gather(tab, 1, 3)).map(tone => tone.frequency) == [665.0, 710.0, 755.0]
 }
 
 test "a handful chimes if its ripple is clean, and buzzes if it's jagged" {

@@ -17,7 +17,7 @@ pub type Track {
   claim every method except [open, close] { @opened_at == old @opened_at }
 
 // The coins take turns to reach the trap, in their order and one space apart. The first starts one
-// space short of it.
+// space short of it. An empty place takes its coin's turn.
 pub spec fn distance_at(turn: Int) -> Int { (turn + 1) * spacing }
 
 pub spec fn Track.coin_with(self, turn: Int) -> Int { turn % @coin_count }
@@ -40,27 +40,31 @@ pub fn Track.new(coin_count: Size) -> Track {
   Track { coin_count, distance: 0, opened_at: none }
 }
 
-// How many times a coin has reached the trap.
+// How many times a place has reached the trap.
 fn Track.passed(self) -> Size { @distance / spacing }
 
-pub fn Track.next_coin(self) -> Size { @passed() % @coin_count }
+// The coin that will reach the trap next, unless every place is empty.
+pub fn Track.next_coin(self, nailed: [Size]) -> Size? {
+  lap = Handful { first: @passed() % @coin_count, span: @coin_count, coin_count: @coin_count }
+  lap.without(nailed)?.first
+}
 
 pub fn Track.is_open(self) -> Bool { @opened_at is not none }
 
 pub fn Track.roll(edit self, distance: Size) {
   claim @distance == old @distance + distance
-  claim if not old @is_open() { @caught() is none }
+  claim if not old @is_open() { @swept() is none }
 
   // A handful only ever grows at its end.
-  claim if old @caught() is some(before) {
-    @caught() is some(after) and after.first == before.first and after.span >= before.span
+  claim if old @swept() is some(before) {
+    @swept() is some(after) and after.first == before.first and after.span >= before.span
   }
 
   @distance += distance
 }
 
 pub fn Track.open(edit self) {
-  claim @is_open() and @caught() == old @caught()
+  claim @is_open() and @swept() == old @swept()
   claim @opened_at == (old @opened_at else @distance)
 
   if not @is_open() { @opened_at = @distance }
@@ -72,8 +76,9 @@ pub fn Track.close(edit self) {
   @opened_at = none
 }
 
-// The coins that have reached the trap since it was opened. After a whole lap, that's all of them.
-pub fn Track.caught(self) -> Handful? {
+// The places that have reached the trap since it was opened, as if none were empty. After a whole
+// lap, that's all of them.
+pub fn Track.swept(self) -> Handful? {
   // No coin gets past the open trap.
   claim every turn: Size {
     if @was_open_for(turn) { result is some(handful) and handful.has(@coin_with(turn)) }
@@ -81,7 +86,9 @@ pub fn Track.caught(self) -> Handful? {
 
   // The handful has no others, and has them in the order that they came.
   claim if result is some(handful) {
-    handful.coin_count == @coin_count and any turn: Size { @gathered_from(turn, handful) }
+    handful.coin_count == @coin_count
+      and handful.nailed.is_empty()
+      and any turn: Size { @gathered_from(turn, handful) }
   }
 
   before = (try @opened_at) / spacing
@@ -92,7 +99,25 @@ pub fn Track.caught(self) -> Handful? {
   handful
 }
 
-// How far the track has rolled since the trap caught the coin at this place in its handful.
-pub fn Track.rolled_since_catch(self, place: Size) -> Int? {
-  @distance - ((try @opened_at) / spacing + place + 1) * spacing
+// The coins from those places. The trap catches nothing from the place of one that's nailed.
+pub fn Track.caught(self, nailed: [Size]) -> Handful? {
+  claim every coin: Size {
+    (result is some(handful) and handful.has(coin))
+      == (not nailed.has(coin)
+        and any turn: Size { @was_open_for(turn) and @coin_with(turn) == coin })
+  }
+
+  // They're in the order that they came.
+  claim if result is some(handful) {
+    @swept() is some(places)
+      and handful.coins() == places.coins().filter(coin => not nailed.has(coin))
+  }
+
+  (try @swept()).without(nailed)
+}
+
+// How far the track has rolled since the open trap caught this coin.
+pub fn Track.rolled_since_catch(self, coin: Size) -> Int? {
+  before = (try @opened_at) / spacing
+  @distance - (before + (coin - before).floor_mod(@coin_count) + 1) * spacing
 }
