@@ -1,7 +1,7 @@
 /* The machine is as large as it can be while the counter's front, with the button, stays in view. */
 main {
   --front-height: 9rem;
-  --stage-width: clamp(17rem, (100svh - var(--front-height) - 0.5rem) * 600 / 780, 46vw);
+  --stage-width: clamp(17rem, (100svh - var(--front-height) - 0.5rem) * 600 / 846, 46vw);
   display: grid;
   grid-template:
     ". header stage receipt ." auto
@@ -50,7 +50,7 @@ h1 em { display: block; font-size: 1.75em; font-weight: 700; color: var(--gold) 
 @media (max-width: 56rem) {
   main {
     --front-height: 9.5rem;
-    --stage-width: min(100vw - 0.5rem, max(11rem, (100svh - var(--front-height) - 3.5rem) * 600 / 780));
+    --stage-width: min(100vw - 0.5rem, max(11rem, (100svh - var(--front-height) - 3.5rem) * 600 / 846));
     grid-template: "header" "stage" "front" minmax(var(--front-height), auto) "receipt" "week" 1fr / minmax(0, 1fr);
   }
 
@@ -66,7 +66,7 @@ h1 em { display: block; font-size: 1.75em; font-weight: 700; color: var(--gold) 
 /* A phone on its side has the button beside the machine, which has to leave room for it. */
 @media (orientation: landscape) and (min-width: 30rem) and (max-height: 32rem) {
   main {
-    --stage-width: min(100svh * 600 / 780, 100vw - 20rem);
+    --stage-width: min(100svh * 600 / 846, 100vw - 20rem);
     grid-template:
       ". stage header ." 3rem
       ". stage front ." calc(100svh - 3rem)

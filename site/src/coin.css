@@ -8,7 +8,13 @@
 .good .face { fill: url(#gold) }
 .fake .face { fill: url(#lead) }
 .crack { fill: none; stroke: #120d10; stroke-width: 2 }
+.hole { fill: #120d10 }
+.nail { fill: url(#silver); stroke: #120d10; stroke-width: 1.2; stroke-linejoin: round }
 text { fill: var(--figure); font-size: 27px; font-weight: 700; text-anchor: middle }
+
+/* A nailed coin's number is larger, so its seal moves out of the way. */
+.fake text { font-size: 31px; translate: 0 2px }
+.fake .seal { translate: 6px 3px }
 
 .spotlight { fill: var(--hint-glow) }
 .hinted { --edge: #2a7fd0; --groove: #cfe8ff }
@@ -20,6 +26,10 @@ text { fill: var(--figure); font-size: 27px; font-weight: 700; text-anchor: midd
 
 @media (prefers-reduced-motion: no-preference) {
   .seal { animation: stamp 0.35s ease-out }
+
+  /* A fake slides to its nail from wherever it was, and then the nail is driven in. */
+  .fake { transition: transform 0.35s ease-in-out }
+  .hole, .nail { animation: stamp 0.15s 0.35s ease-in backwards }
 }
 
 @keyframes stamp {

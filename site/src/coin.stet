@@ -30,8 +30,19 @@ pub view Coin(
     match mark {
       :unknown => {}
       :good => <Seal shape="M -5 0 l 3.5 4 l 6.5 -8"/>
-      :fake => <Seal shape="M -4 -4 l 8 8 m 0 -8 l -8 8"/>
+      :fake => {
+        <Seal shape="M -4 -4 l 8 8 m 0 -8 l -8 8"/>
+        <Nail/>
+      }
     }
+  </g>
+}
+
+// It goes in above the number, and at a slant, so that its shank shows.
+view Nail() {
+  <g transform="translate(4 -19) rotate(68)">
+    <circle class="hole" r="4.5"/>
+    <path class="nail" d="M -2.2 1 L -3 -19 H -8 Q -8 -25 0 -25 T 8 -19 H 3 L 2.2 1 Z"/>
   </g>
 }
 

@@ -5,11 +5,14 @@ import ./track { Track, spacing }
 pub data Point { x: F64, y: F64 }
 
 pub const width = 600.0
-pub const height = 780.0
+pub const height = 846.0
 pub const hub = Point { x: 300.0, y: 286.0 }
 pub const rail_radius = 262.0
 pub const pan_floor = 626.0
 pub const counter_level = 712.0
+
+// Fakes are nailed to the counter's front, below the ripple and a run's plate.
+pub const nail_level = 813.0
 
 // Coins are as large as they can be while leaving a gap between them.
 pub fn coin_radius(coin_count: Size) -> F64 { min(37.0, 650.0 / F64(coin_count)) }

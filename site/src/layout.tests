@@ -1,7 +1,8 @@
 import test_tabs { BrowserTab, becomes_true, css, wait }
-import ./helpers { run_at, take_par, whole_purse }
+import ./helpers { run_at, take_par, whole_purse, winning_cuts }
 import ./player {
-  accounts, choose_day, cut, end_run, halve_monday, marked, open_kept_run, open_shop,
+  accounts, choose_day, cut, end_run, halve_monday, marked, nailed, on_track, open_kept_run,
+  open_shop,
 }
 
 with test_tabs
@@ -109,6 +110,45 @@ test "a run's week, score and drops left are in view with the machine and its bu
       box = tab.bounding_box(css(part))
       expect box.x >= 0.0 and box.x + box.width <= F64(width)
       expect box.y >= 0.0 and box.y + box.height <= F64(height)
+    }
+  }
+}
+
+test "a solved Sunday's four nailed coins, its week and its score can all be read on a phone" {
+  set_time_limit(120s)
+  var run = run_at(6)
+  cuts = winning_cuts(run)
+  for handful in cuts[..cuts.size - 1] { run.spend(handful) }
+  tab = open_kept_run(run)
+  tab.set_reduced_motion(true)
+  tab.resize(360, 640)
+  last = cuts[cuts.size - 1]
+  _ = cut(tab, last.first + 1, last.size())
+  wait(2s)
+  expect on_track(tab).size == 20 and nailed(tab).size == 4
+  expect tab.texts(css(".plate")) == ["Week 1 · Score 7"]
+  for words in tab.bounding_boxes(css(".coin.fake text, .plate text")) {
+    expect words.height >= 16.0 and words.x >= 0.0 and words.x + words.width <= 360.0
+  }
+
+  parts = tab.bounding_boxes(css(".coin.fake, .plate, .news"))
+  expect parts.size == 6 and parts.all(part => parts.count(other => part.overlaps(other)) == 1)
+}
+
+test "nailed coins are clear of a long handful, its ripple, and the plate of an unsaved run" {
+  set_time_limit(120s)
+  var run = run_at(6)
+  cuts = winning_cuts(run)
+  for handful in cuts[..cuts.size - 1] { run.spend(handful) }
+  tab = open_kept_run(run)
+  tab.set_reduced_motion(true)
+  tab.set_storage_full(true)
+  expect cut(tab, 1, 21) and nailed(tab).size == 3 and tab.count(css(".unsaved")) == 1
+  for (width, height) in [(1280, 800), (844, 390), (360, 640), (320, 560)] {
+    tab.resize(width, height)
+    others = tab.bounding_boxes(css(".coin:not(.fake), .ripple, .plate, .news"))
+    for coin in tab.bounding_boxes(css(".coin.fake")) {
+      expect not others.any(other => coin.overlaps(other)) and coin.y + coin.height <= F64(height)
     }
   }
 }

@@ -23,7 +23,7 @@ pub view Machine() {
     class="machine"
     viewBox="0 0 {geometry.width} {geometry.height}"
     role="img"
-    aria-label="{vault.game.day.coin_count} coins roll round a track, over a trap{@stock else ""}"
+    aria-label="{words.scene(vault.game.day.coin_count, shop.nailed)}{@stock else ""}"
   >
     <defs><Metals/></defs>
     <scenery.Counter/>
@@ -33,6 +33,13 @@ pub view Machine() {
     <scenery.Sweets/>
     <scenery.Stand/>
     <Cat/>
+    <Slate/>
+    <Dial/>
+    <Trap/>
+    <Coins/>
+    <Arrow/>
+
+    // A fake slides behind a run's plate, on the way to its nail.
     <Tally x={50} figure="{shop.exposed_count}/{vault.game.day.fake_count}" label="exposed"/>
     if shop.run is some(run) {
       <Stock run={run}/>
@@ -43,11 +50,6 @@ pub view Machine() {
         label={if shop.drop_count == 1 { "drop" } else { "drops" }}
       />
     }
-    <Slate/>
-    <Dial/>
-    <Trap/>
-    <Coins/>
-    <Arrow/>
   </svg>
 }
 
@@ -84,7 +86,11 @@ view Coins() {
     <Coin
       number={index + 1}
       mark={mark}
-      pose={poses.pose_of(index, vault.game.track, shop.caught, shop.speed, vault.game.in_flight)}
+      pose={if shop.nailed.find(Size(index)) is some(nail) {
+        poses.on_nail(nail, vault.game.day.fake_count)
+      } else {
+        poses.pose_of(index, vault.game.track, shop.caught, shop.speed, vault.game.in_flight)
+      }}
       is_hinted={shop.hint?.has(index) else false}
       is_next={index == shop.next_coin}
     />

@@ -1,6 +1,10 @@
 import clock { FakeRandom }
 import test_tabs { BrowserTab, css, wait }
-import ./player { choose_day, cut, gather, let_go, marked, open_shop, till_roll, turn_wheel_to }
+import ./helpers { wednesday_run }
+import ./player {
+  center_of_coin, choose_day, choose_run, cut, day_dealt, gather, let_go, marked, nailed, on_track,
+  open_kept_run, open_second_tab, open_shop, standing, till_roll, turn_wheel_to,
+}
 
 // With this seed, the first Wednesday's fakes are coins 3 and 8.
 with test_tabs, Random = FakeRandom { seed: 38 }
@@ -20,6 +24,36 @@ fn with_coin_3_nailed() -> BrowserTab {
 
 // The coins cleared, the fakes exposed, the possible answers and the pace.
 fn totals(tab: BrowserTab) -> List<Text> { tab.texts(css(".receipt dd")) }
+
+fn distance_between(tab: BrowserTab, one: Int, other: Int) -> F64 {
+  (from, to) = (center_of_coin(tab, one), center_of_coin(tab, other))
+  (from.x - to.x).hypot(from.y - to.y)
+}
+
+test "a fake that's dropped alone is nailed as it lands, and its place stays empty" {
+  tab = open_wednesday()
+  places_apart = distance_between(tab, 2, 4)
+  gather(tab, 3, 1)
+  expect nailed(tab).is_empty() and let_go(tab) and nailed(tab) == [3]
+  nail = center_of_coin(tab, 3)
+  always(() => center_of_coin(tab, 3) == nail and on_track(tab).size == 9, () => wait(5s))
+  expect on_track(tab) == [1, 2, 4, 5, 6, 7, 8, 9, 10]
+
+  // Positions are drawn to a tenth of a unit.
+  expect (distance_between(tab, 2, 4) - places_apart).abs() < 0.3
+  expect tab.texts(css(".tally .figure")) == ["1/2", "1"] and totals(tab)[1..3] == ["1 of 2", "9"]
+  expect tab.name_of(css(".machine"))
+    == "9 coins roll round a track, over a trap, with coin 3 nailed to the counter"
+}
+
+test "a lap still takes ten places' time" {
+  tab = with_coin_3_nailed()
+  turn_wheel_to(tab, 5.4)
+
+  // The pace is 2.04 places a second.
+  wait(4900ms)
+  expect marked(tab, "next") == [6]
+}
 
 test "a press over the empty place alone drops nothing, and leaves the pace as it was" {
   tab = with_coin_3_nailed()
@@ -78,4 +112,90 @@ test "a fake that's exposed by the press that hurries its handful down isn't cau
   tab.key_down("space")
   wait(6s)
   expect tab.is_visible("Let go to drop 9 coins")
+}
+
+test "a fake is nailed without being in the last handful, and a good coin is still caught" {
+  tab = open_wednesday()
+  expect cut(tab, 3, 2)
+  wait(2s)
+  expect on_track(tab).size == 10 and nailed(tab).is_empty()
+  expect not cut(tab, 4, 1) and nailed(tab) == [3]
+  wait(2s)
+  expect on_track(tab) == [1, 2, 4, 5, 6, 7, 8, 9, 10] and marked(tab, "good") == [4]
+  expect not cut(tab, 4, 1) and till_roll(tab)[2..] == ["A true ring from coin 4."]
+}
+
+test "a nailed coin doesn't move for a later one, and new coins clear the counter" {
+  tab = open_wednesday()
+  expect cut(tab, 8, 1)
+  nail = center_of_coin(tab, 8)
+  expect cut(tab, 3, 1) and nailed(tab) == [8, 3] and center_of_coin(tab, 8) == nail
+  wait(2s)
+  tab.click("Wednesday again")
+  expect on_track(tab).size == 10 and nailed(tab).is_empty()
+}
+
+test "a run's fakes stay nailed through a reload, until it goes on" {
+  tab = open_kept_run(wednesday_run())
+  expect cut(tab, 8, 1) and not cut(tab, 7, 2)
+  for _ in 0..2 {
+    wait(2s)
+    expect nailed(tab) == [8] and on_track(tab) == [1, 2, 3, 4, 5, 6, 7, 9, 10]
+    expect standing(tab) == "Week 1 · Score 2 · 9 drops left"
+    expect till_roll(tab) == ["A false ring from coin 8.", "A true ring from coins 7 and 9."]
+    tab.reload()
+  }
+
+  expect cut(tab, 3, 1) and nailed(tab) == [8, 3]
+  tab.reload()
+  expect nailed(tab) == [8, 3]
+  tab.click("On to Thursday")
+  expect day_dealt(tab) == "Thursday" and on_track(tab).size == 14 and nailed(tab).is_empty()
+}
+
+test "a run's nailed coin is left behind for another day, and is there on coming back" {
+  tab = open_kept_run(wednesday_run())
+  expect cut(tab, 3, 1)
+  choose_day(tab, "Wednesday")
+  expect on_track(tab).size == 10 and nailed(tab).is_empty()
+  choose_run(tab)
+  expect on_track(tab).size == 9 and nailed(tab) == [3]
+}
+
+test "a fake that another tab exposes is taken out of this tab's pan, at no cost" {
+  tab = open_kept_run(wednesday_run())
+  other = open_second_tab()
+  gather(tab, 2, 3)
+  expect cut(other, 3, 1)
+  tab.key_up("space")
+  wait(1s)
+  expect nailed(tab) == [3] and till_roll(tab) == ["A false ring from coin 3."]
+  expect standing(tab) == "Week 1 · Score 2 · 10 drops left"
+}
+
+test "a run that was saved before fakes were nailed keeps a ring that an exposed fake spoiled" {
+  tab = open_shop()
+  saved = `
+    {
+      "id": 1,
+      "solved": [{"paid": 3, "took": 3}, {"paid": 4, "took": 4}],
+      "fakes": [false, false, true, false, false, false, false, true, false, false],
+      "handfuls": [
+        {"first": 2, "size": 1, "coin_count": 10},
+        {"first": 1, "size": 3, "coin_count": 10}
+      ],
+      "drops_left": 9,
+      "was_ended": false
+    }
+    `
+  tab.store(:local, "run", saved)
+  tab.reload()
+  expect nailed(tab) == [3] and marked(tab, "good").is_empty()
+  expect not cut(tab, 2, 2)
+  tab.reload()
+  expect till_roll(tab) == [
+    "A false ring from coin 3.",
+    "A false ring from coins 2–4.",
+    "A true ring from coins 2 and 4.",
+  ]
 }

@@ -39,6 +39,22 @@ pub fn turn_wheel_to(tab: BrowserTab, places: F64) {
   })
 }
 
+// The coins that are drawn between the rail and the slate.
+pub fn on_track(tab: BrowserTab) -> List<Int> {
+  List.filled_by(tab.count(css(".machine .coin")), coin => coin + 1).filter(number => {
+    center = center_of_coin(tab, number)
+    224.0 < (center.x - 300.0).hypot(center.y - 286.0) < 236.0
+  })
+}
+
+// The coins that are drawn on the counter's front, from left to right. Just these have a nail.
+pub fn nailed(tab: BrowserTab) -> List<Int> {
+  numbers = List.filled_by(tab.count(css(".machine .coin")), coin => coin + 1)
+  on_front = numbers.filter(number => center_of_coin(tab, number).y > 780.0)
+  expect on_front == marked(tab, "fake:has(.nail)") and tab.count(css(".nail")) == on_front.size
+  on_front.sorted_by(number => center_of_coin(tab, number).x)
+}
+
 pub fn marked(tab: BrowserTab, mark: Str) -> List<Int> {
   tab.texts(css(".machine .coin.{mark}")).filter_map(number => number.to_int())
 }

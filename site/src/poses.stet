@@ -12,6 +12,8 @@ const pan_width = 270.0
 const radius_in_pan = 23.0
 const counter_width = 400.0
 const radius_on_counter = 27.0
+const radius_on_nail = 30.0
+const between_nails = 84.0
 
 // A coin reaches the pan before the next one is caught, even at the top pace.
 const milliseconds_to_pan = 180.0
@@ -30,6 +32,12 @@ pub fn pose_of(
   home = on_track(coin, track)
   current = in_flight else return home
   flying(current.handful.place_of(coin) else return home, current, home)
+}
+
+// There's a nail for each of the day's fakes, and they're used from left to right.
+pub fn on_nail(nail: Size, fake_count: Size) -> Pose {
+  x = geometry.hub.x + between_nails * (F64(nail) - F64(fake_count - 1) / 2.0)
+  Pose { center: Point { x, y: geometry.nail_level }, radius: radius_on_nail }
 }
 
 fn on_track(coin: Size, track: Track) -> Pose {

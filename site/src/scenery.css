@@ -1,4 +1,5 @@
 .planks { stroke: #2a160c; stroke-opacity: 0.35; stroke-width: 1.5 }
+.apron { fill: #53301a }
 .lip { fill: #94592b }
 .shadow { fill: #0005 }
 .channel { fill: #081716 }

@@ -9,6 +9,7 @@ pub view Counter() {
   </linearGradient>
   <rect x="-4000" y="650" width="8600" height="124" fill="url(#counter-top)"/>
   <path class="planks" d="M -4000 672 h 8600 M -4000 700 h 8600 M -4000 734 h 8600"/>
+  <rect class="apron" x="-4000" y="780" width="8600" height="67"/>
   <rect class="lip" x="-4000" y="772" width="8600" height="9"/>
 }
 

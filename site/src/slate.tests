@@ -1,6 +1,9 @@
 import test_tabs { BrowserTab, css, wait }
 import ./geometry { Point }
-import ./player { center_of_coin, choose_day, cut, marked, numbers_in, open_shop }
+import ./helpers { wednesday_run }
+import ./player {
+  center_of_coin, choose_day, cut, marked, numbers_in, on_track, open_kept_run, open_shop,
+}
 
 with test_tabs
 
@@ -16,13 +19,14 @@ fn zigzags(tab: BrowserTab) -> List<Zigzag> {
   turn = numbers_in(tab.attribute(css(".slate"), "transform") else "")[0] / 360.0 * tau
   numbers = List.filled_by(tab.count(css(".machine .coin")), coin => coin + 1)
   bearings = numbers.map(number => bearing(center_of_coin(tab, number)) - turn)
+  rolling = on_track(tab)
   var drawn = List<Zigzag>()
   for place in 1..=tab.count(css(".clue")) {
     clue = css(".clue:nth-last-child({place})")
     chalk_width = numbers_in(tab.attribute(clue, "stroke-width") else "")[0]
     path = numbers_in(tab.attribute(clue, "d") else "")
     corners = List.filled_by(path.size / 2, i => Point { x: path[2 * i], y: path[2 * i + 1] })
-    coins = numbers.filter(
+    coins = rolling.filter(
       number => corners.any(corner => (bearing(corner) - bearings[number - 1]).cos() > 0.998)
     )
     reaches = corners.map(from_hub).sorted()
@@ -64,6 +68,13 @@ test "a zigzag runs beside the coins that rang false, and turns with them" {
 
 fn numbers_from(first: Int, size: Size, purse: Int) -> List<Int> {
   List.filled_by(size, place => (first - 1 + place) % purse + 1)
+}
+
+test "a zigzag reaches across an empty place, to the last coin of its handful" {
+  tab = open_kept_run(wednesday_run())
+  expect cut(tab, 8, 1) and cut(tab, 7, 6)
+  wait(2s)
+  expect underlined(zigzags(tab)) == [[1, 2, 3, 7, 9, 10]]
 }
 
 // Wednesday has the smallest slate, and Sunday the largest.
@@ -113,7 +124,9 @@ test "several zigzags follow a round, as they cross, shrink and are explained" {
   var firsts: List<Int> = [1, 7, 13, 19, 5, 11, 17, 3, 9, 15]
   while marked(tab, "unknown").first() is some(suspect) {
     (first, size) = if firsts.is_empty() { (suspect, 1) } else { (firsts.remove(0), 4) }
-    if cut(tab, first, size) { false_handfuls.push(numbers_from(first, size, 19)) }
+    fakes = marked(tab, "fake")
+    handful = numbers_from(first, 19, 19).filter(coin => not fakes.has(coin))[..size]
+    if cut(tab, handful[0], size) { false_handfuls.push(handful) }
     wait(1500ms)
     drawn = zigzags(tab)
     expect underlined(drawn)

@@ -81,6 +81,12 @@ pub fn briefing(coin_count: Size, fake_count: Size) -> Text {
   "Exactly {fake_count} of these {coin_count} coins are fakes."
 }
 
+pub fn scene(coin_count: Size, nailed: [Size]) -> Text {
+  rolling = "{coin_count - nailed.size} coins roll round a track, over a trap"
+  if nailed.is_empty() { return rolling }
+  "{rolling}, with {list_coins(nailed.sorted())} nailed to the counter"
+}
+
 pub fn verdict(fakes: [Size]) -> Text {
   "The {if fakes.size == 1 { "fake was" } else { "fakes were" }} {name_coins(fakes)}."
 }
