@@ -71,13 +71,16 @@ pub fn most_even_cut(evidence: Evidence) -> Handful? {
   total = evidence.possible.size
   var best: Handful? = none, fewest_left = total
   for first in 0..evidence.coin_count {
+    if evidence.nailed.has(first) { continue }
+    coin_count = evidence.coin_count
+    lap = Handful { first, span: coin_count, coin_count, nailed: copy evidence.nailed }
+    coins = lap.coins()
     var ringing_false = 0
-    for place, count in first_fake_counts(evidence, first) {
+    for place, count in first_fake_counts(evidence, coins) {
       ringing_false += count
       left = max(ringing_false, total - ringing_false)
-      size = place + 1
-      if (left, size) < (fewest_left, best?.span else 0) {
-        best = Handful { first, span: size, coin_count: evidence.coin_count }
+      if (left, place + 1) < (fewest_left, best?.size() else 0) {
+        best = Handful { ..lap, span: (coins[place] - first).floor_mod(coin_count) + 1 }
         fewest_left = left
       }
     }
@@ -86,10 +89,9 @@ pub fn most_even_cut(evidence: Evidence) -> Handful? {
   best
 }
 
-// For each place in a lap that begins at `first`, how many layouts have their first fake there.
-// That gives the odds of every cut from that coin in one pass over the layouts.
-fn first_fake_counts(evidence: Evidence, first: Size) -> List<Int> {
-  lap = Handful { first, span: evidence.coin_count, coin_count: evidence.coin_count }.coins()
+// For each coin of a lap, how many layouts have their first fake there. That gives the odds of
+// every cut from its first coin in one pass over the layouts.
+fn first_fake_counts(evidence: Evidence, lap: [Size]) -> List<Int> {
   var counts = List.filled(lap.size, 0)
   for layout in evidence.possible {
     if lap.find_where(coin => layout[coin]) is some(place) { counts[place] += 1 }

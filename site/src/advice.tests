@@ -24,6 +24,11 @@ test "the most even cut halves the suspects, and wastes no coins" {
   expect most_even_cut(evidence_from(1, ["oooo...."])) == handful_from("....xx..")
 }
 
+test "the most even cut may reach across an empty place" {
+  evidence = evidence_from(2, ["..x.......", "o.....oooo"])
+  expect most_even_cut(evidence) == handful_from(".x-x......")
+}
+
 test "no cut is advised once the fakes are known" {
   expect most_even_cut(evidence_from(1, ["..x....."])) is none
 }
@@ -37,7 +42,8 @@ fn best_possible(evidence: Evidence) -> (Size, Size)? {
     coin_count: count,
   })
 
-  cuts.map(handful => merit(evidence, handful)).min()
+  exposed = evidence.coins_marked(:fake)
+  cuts.filter_map(cut => cut.without(exposed)).map(handful => merit(evidence, handful)).min()
 }
 
 fn merit(evidence: Evidence, handful: Handful) -> (Size, Size) {

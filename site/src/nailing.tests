@@ -199,3 +199,10 @@ test "a run that was saved before fakes were nailed keeps a ring that an exposed
     "A true ring from coins 2 and 4.",
   ]
 }
+
+test "a hint reaches across the empty place, and leaves the nailed coin out" {
+  tab = with_coin_3_nailed()
+  tab.press("h")
+  expect tab.texts(css(".news strong")) == ["Try coins 1, 2, 4 and 5."]
+  expect marked(tab, "hinted") == [1, 2, 4, 5]
+}

@@ -115,14 +115,19 @@ pub fn let_go_of_winning_handful(tab: BrowserTab) {
 
 pub fn choose_day(tab: BrowserTab, title: Str) { tab.click(css(".day", showing: title)) }
 
+// The coins that the hint names, in the order that they'll reach the trap.
+pub fn hinted_coins(tab: BrowserTab) -> List<Int> {
+  (hinted, rolling) = (marked(tab, "hinted"), marked(tab, "unknown") + marked(tab, "good"))
+  left_out = rolling.first_where(coin => not hinted.has(coin)) else panic("no hint is a whole lap")
+  hinted.sorted_by(coin => (coin < left_out, coin))
+}
+
 // Drops what each hint names until the purse is solved, and returns its fakes.
 pub fn solve_by_hints(tab: BrowserTab) -> List<Int> {
-  coin_count = tab.count(css(".machine .coin"))
   while tab.is_enabled("Hint") {
     tab.press("h")
-    coins = marked(tab, "hinted")
-    first = coins.first_where(coin => not coins.has(if coin == 1 { coin_count } else { coin - 1 }))
-    _ = cut(tab, first else panic("no hint"), coins.size)
+    coins = hinted_coins(tab)
+    _ = cut(tab, coins[0], coins.size)
   }
 
   wait(2s)

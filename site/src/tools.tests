@@ -1,5 +1,5 @@
 import test_tabs { css, wait }
-import ./player { choose_day, cut, gather, halve_monday, marked, open_shop }
+import ./player { choose_day, cut, gather, halve_monday, hinted_coins, marked, open_shop }
 import ./words
 
 with test_tabs
@@ -60,9 +60,8 @@ test "the hints win Sunday within par, and every ring and mark fits the fakes th
   var rings = List<(List<Int>, Bool)>(), cleared = List<Int>(), exposed = List<Int>()
   while tab.is_enabled("Hint") {
     tab.press("h")
-    coins = marked(tab, "hinted")
-    first = coins.first_where(coin => not coins.has((coin + 22) % 24 + 1)) else panic("no hint")
-    rings.push((coins, cut(tab, first, coins.size)))
+    coins = hinted_coins(tab)
+    rings.push((coins, cut(tab, coins[0], coins.size)))
     cleared += marked(tab, "good")
     exposed += marked(tab, "fake")
   }
