@@ -14,6 +14,7 @@ pub view Help(children: view(), on.close) {
       " to open the trap. It catches each coin that passes the arrow. "
       <strong>"Let go"</strong>
       " to drop them together. A clean ripple means all are good, and a jagged one means at least one is a fake."
+      " In a day or a run, an exposed fake is nailed to the counter, and the trap catches nothing from its empty place."
     </p>
     <ul>
       <Sample mark={:unknown} meaning="Could be either"/>

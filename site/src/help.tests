@@ -33,3 +33,9 @@ test "the help explains runs" {
   tab.click("Help")
   expect tab.has_text(css(".help"), "You start with 5 drops, and each handful costs one.")
 }
+
+test "the help says that an exposed fake is nailed to the counter" {
+  tab = open_shop()
+  tab.click("Help")
+  expect tab.has_text(css(".help"), "In a day or a run, an exposed fake is nailed to the counter")
+}
