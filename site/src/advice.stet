@@ -13,6 +13,13 @@ pub spec fn rules_out(evidence: Evidence, handful: Handful, rang_false: Bool) ->
   }
 }
 
+proof fn rules_out_what_none_would_ring(evidence: Evidence, handful: Handful) {
+  claim rules_out(evidence, handful, true)
+    == (evidence.possible.count(layout => handful.rings_false(layout)) == 0)
+  claim rules_out(evidence, handful, false)
+    == (evidence.possible.count(layout => not handful.rings_false(layout)) == 0)
+}
+
 pub fn odds_of(evidence: Evidence, handful: Handful) -> Odds {
   require handful.coin_count == evidence.coin_count
   claim never panics
@@ -21,8 +28,14 @@ pub fn odds_of(evidence: Evidence, handful: Handful) -> Odds {
   claim (result.ringing_false == 0) == rules_out(evidence, handful, true)
   claim (result.ringing_true == 0) == rules_out(evidence, handful, false)
 
+  proof rules_out_what_none_would_ring(evidence, handful)
+
   // This runs as each coin is caught, so it looks only at the handful's coins in each layout.
   coins = handful.coins()
+  prove every layout in evidence.possible {
+    coins.any(coin => layout[coin]) == handful.rings_false(layout)
+  }
+
   ringing_false = evidence.possible.count(layout => coins.any(coin => layout[coin]))
   Odds { ringing_true: evidence.possible.size - ringing_false, ringing_false }
 }

@@ -23,10 +23,8 @@ pub type Game {
   claim every drop in @round.evidence.drops { drop.handful.coin_count == @day.coin_count }
   // The trap is shut while a handful falls, so the next one can't take its place.
   claim if @track.is_open() { @falling() is none }
-  // A nailed coin never falls, and it stays where it is until the next deal.
-  claim if @falling() is some(handful) {
-    every coin in @round.evidence.nailed { not handful.has(coin) }
-  }
+  // A falling handful leaves out the nailed coins, and they keep their nails until the next deal.
+  claim if @falling() is some(handful) { handful.nailed == @round.evidence.nailed }
   claim every method except [move_on, give_up] {
     @round.evidence.nailed[..old @round.evidence.nailed.size] == old @round.evidence.nailed
   }
@@ -148,6 +146,12 @@ pub fn Game.open_trap(edit self) -> Landing? {
   landing
 }
 
+pub spec fn Game.saw_only_empty_places(self) -> Bool {
+  every turn: Size {
+    if @track.was_open_for(turn) { @round.evidence.mark(turn % @day.coin_count) == :fake }
+  }
+}
+
 // Lets the handful fall. A trap that caught nothing costs no drop.
 pub fn Game.close_trap(edit self) {
   claim if old @caught() is some(handful) {
@@ -162,6 +166,11 @@ pub fn Game.close_trap(edit self) {
   claim (@run is none) == (old @run is none)
   claim if old @run is some(was) and @run is some(now) {
     if old @caught() is none { now == was } else { now.drops_left == was.drops_left - 1 }
+  }
+
+  // The player never pays for a press that saw only empty places go by.
+  claim if (old self).saw_only_empty_places() {
+    @released() == (old self).released() and @run == old @run and @in_flight == old @in_flight
   }
 
   if @caught() is some(handful) {

@@ -69,8 +69,19 @@ pub fn Handful.without(self, nailed: [Size]) -> Handful? {
     (result is some(rest) and rest.has(coin)) == (@has(coin) and not nailed.has(coin))
   }
 
-  skipped = try @places().find_where(coin => not nailed.has(coin))
-  Handful { first: @coin_at(skipped), span: @span - skipped, coin_count: @coin_count, nailed }
+  claim if result is some(rest) {
+    rest.coin_count == @coin_count
+      and rest.coins() == @places().filter(coin => not nailed.has(coin))
+  }
+
+  places = @places()
+  skipped = try places.find_where(coin => not nailed.has(coin))
+  rest = Handful { first: places[skipped], span: @span - skipped, coin_count: @coin_count, nailed }
+  prove every place in 0..rest.span { rest.counting(place) == places[skipped + place] }
+  prove if rest.places() returns later { later == places[skipped..] }
+  prove places == places[..skipped] + places[skipped..]
+  prove places[..skipped].filter(coin => not nailed.has(coin)).is_empty()
+  rest
 }
 
 pub fn Handful.rings_false(self, layout: [Bool]) -> Bool {

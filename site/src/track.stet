@@ -109,8 +109,8 @@ pub fn Track.caught(self, nailed: [Size]) -> Handful? {
 
   // They're in the order that they came.
   claim if result is some(handful) {
-    @swept() is some(places)
-      and handful.coins() == places.coins().filter(coin => not nailed.has(coin))
+    @swept() is some(swept)
+      and handful.coins() == swept.places().filter(coin => not nailed.has(coin))
   }
 
   (try @swept()).without(nailed)
