@@ -79,7 +79,6 @@ pub fn Handful.without(self, nailed: [Size]) -> Handful? {
   rest = Handful { first: places[skipped], span: @span - skipped, coin_count: @coin_count, nailed }
   prove every place in 0..rest.span { rest.counting(place) == places[skipped + place] }
   prove if rest.places() returns later { later == places[skipped..] }
-  prove places == places[..skipped] + places[skipped..]
   prove places[..skipped].filter(coin => not nailed.has(coin)).is_empty()
   rest
 }
