@@ -29,10 +29,15 @@ test "only clues that cross take different lanes" {
 }
 
 test "the marks and the clues say exactly what the drops did" (seed: u8, cuts: List<(u8, u8)>) {
+  // A run that was saved before fakes were nailed may have dropped them after they were exposed.
+  skips_nailed = each(true, false)
   var round = Round.deal(9, 3, seed)
   every_layout = copy round.evidence.possible
   for (first, size) in cuts {
-    _ = round.drop(Handful { first: first % 9, span: size % 4 + 1, coin_count: 9 })
+    places = Handful { first: first % 9, span: size % 4 + 1, coin_count: 9 }
+    _ = round.drop(
+      if skips_nailed { places.without(round.evidence.nailed) else continue } else { places }
+    )
     marks = round.marks()
     clues = open_clues(round.evidence.drops, marks)
     expect every_layout.filter(layout => agrees(layout, marks, clues)) == round.evidence.possible

@@ -1,3 +1,4 @@
+import json
 import ./advice { most_even_cut }
 import ./evidence { Drop, Evidence }
 import ./handful { Handful }
@@ -27,20 +28,20 @@ pub fn handful_from(picture: Str) -> Handful {
   Handful { first: 0, span, coin_count, nailed }
 }
 
-// A run on its first Wednesday, whose fakes are coins 3 and 8.
-pub fn wednesday_run() -> Run {
-  for seed in 0..1000 {
-    var run = run_at(1)
-    take_par(edit run)
-    expect run.go_on(seed)
-    var round = run.round()
-    if ["..x.......", ".......x.."].all(picture => round.drop(handful_from(picture)).rang_false) {
-      return run
-    }
-  }
-
-  panic("no seed deals those fakes")
+// A run that's on this purse, with these fakes. The first few have been exposed, by a drop each.
+pub fn run_with_fakes(purse: Size, fakes: [Size], exposed: Size = 0) -> Run {
+  dealt = run_at(purse)
+  coin_count = dealt.day().coin_count
+  text = json.encode(dealt)
+  (before, some(rest)) = text.cut_text(`"fakes":`) else panic("a run has fakes")
+  layout = json.encode(List.filled_by(coin_count, coin => fakes.has(coin)))
+  var run = json.decode<Run>("{before}\"fakes\":{layout}{rest.cut(']').1 else ""}")
+  for first in fakes[..exposed] { run.spend(Handful { first, span: 1, coin_count }) }
+  run
 }
+
+// Its fakes are coins 3 and 8.
+pub fn wednesday_run() -> Run { run_with_fakes(2, [2, 7]) }
 
 pub fn whole_purse(run: Run) -> Handful {
   Handful { first: 0, span: run.day().coin_count, coin_count: run.day().coin_count }

@@ -1,5 +1,5 @@
 import test_tabs { BrowserTab, becomes_true, css, wait }
-import ./helpers { run_at, take_par, whole_purse, winning_cuts }
+import ./helpers { run_at, run_with_fakes, take_par, whole_purse }
 import ./player {
   accounts, choose_day, cut, end_run, halve_monday, marked, nailed, on_track, open_kept_run,
   open_shop,
@@ -116,16 +116,12 @@ test "a run's week, score and drops left are in view with the machine and its bu
 
 test "a solved Sunday's four nailed coins, its week and its score can all be read on a phone" {
   set_time_limit(120s)
-  var run = run_at(6)
-  cuts = winning_cuts(run)
-  for handful in cuts[..cuts.size - 1] { run.spend(handful) }
-  tab = open_kept_run(run)
+  tab = open_kept_run(run_with_fakes(6, [12, 15, 19, 23], exposed: 3))
   tab.set_reduced_motion(true)
   tab.resize(360, 640)
-  last = cuts[cuts.size - 1]
-  _ = cut(tab, last.first + 1, last.size())
+  expect cut(tab, 24, 1)
   wait(2s)
-  expect on_track(tab).size == 20 and nailed(tab).size == 4
+  expect on_track(tab).size == 20 and nailed(tab) == [13, 16, 20, 24]
   expect tab.texts(css(".plate")) == ["Week 1 · Score 7"]
   for words in tab.bounding_boxes(css(".coin.fake text, .plate text")) {
     expect words.height >= 16.0 and words.x >= 0.0 and words.x + words.width <= 360.0
@@ -137,10 +133,7 @@ test "a solved Sunday's four nailed coins, its week and its score can all be rea
 
 test "nailed coins are clear of a long handful, its ripple, and the plate of an unsaved run" {
   set_time_limit(120s)
-  var run = run_at(6)
-  cuts = winning_cuts(run)
-  for handful in cuts[..cuts.size - 1] { run.spend(handful) }
-  tab = open_kept_run(run)
+  tab = open_kept_run(run_with_fakes(6, [12, 15, 19, 23], exposed: 3))
   tab.set_reduced_motion(true)
   tab.set_storage_full(true)
   expect cut(tab, 1, 21) and nailed(tab).size == 3 and tab.count(css(".unsaved")) == 1
@@ -151,4 +144,13 @@ test "nailed coins are clear of a long handful, its ripple, and the plate of an 
       expect not others.any(other => coin.overlaps(other)) and coin.y + coin.height <= F64(height)
     }
   }
+}
+
+test "no part is cut off or covered when three empty places make a handful's name long" {
+  set_time_limit(300s)
+  tab = open_kept_run(run_with_fakes(6, [12, 15, 18, 22], exposed: 3))
+  _ = cut(tab, 11, 13)
+  expect tab.texts(css(".news"))
+    == ["A false ring from coins 11, 12, 14, 15, 17, 18, 20–24, 1 and 2. That clears coins 3–10."]
+  expect windows_that_do_not_fit(tab) == []
 }

@@ -117,10 +117,13 @@ fn plain_lesson(before: Evidence, after: Evidence, drop: Drop) -> Text {
 }
 
 test "each lesson of a round says what a player could" (seed: u8, cuts: List<(u8, u8)>) {
+  skips_nailed = each(true, false)
   var round = Round.deal(7, seed % 3 + 1, seed)
   for (first, size) in cuts {
     before = copy round.evidence
-    drop = round.drop(Handful { first: first % 7, span: size % 7 + 1, coin_count: 7 })
+    places = Handful { first: first % 7, span: size % 7 + 1, coin_count: 7 }
+    drop =
+      round.drop(if skips_nailed { places.without(before.nailed) else continue } else { places })
     expect lesson(before, round.evidence) == plain_lesson(before, round.evidence, drop)
   }
 }
