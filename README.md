@@ -30,8 +30,8 @@ Its place on the track stays empty, so the other coins keep their numbers and pl
 
 - A handful can reach across an empty place, and so can a hint or a zigzag. The white ring goes to the next coin that can be caught.
 - A handful of everything that's still rolling is called, say, "all 9 coins on the track".
-- Nailed coins go from left to right in the order that they were exposed, so none has to move for another.
-- A run that was saved before fakes were nailed keeps its rings, even for a handful that had an exposed fake in it.
+- Coins are nailed to the counter's front, below the ripple. They go from left to right in the order that they were exposed, so none has to move for another.
+- A run that was saved before fakes were nailed keeps its rings, even for a handful that had an exposed fake in it. But a tab that's still running that older page takes a handful to include the empty places that it reached across, so reload it before playing on there.
 
 ### Leaving a round
 
@@ -77,11 +77,11 @@ The browser keeps one run, and saves it as each handful is let go. While it's un
 
 **1. A handful rings false exactly when it contains a fake.** It's proved that:
 
-- A handful is just the coins that reached the trap while it was open, in the order that they came (`Track.caught`).
+- A handful is just the coins whose places reached the trap while it was open, less any that are nailed, in the order that they came (`Track.swept`, `Track.caught`).
 - Closing the trap releases that handful, and no other move releases one. It lands once and unaltered as time passes, unless the player gives up first (`Game`).
 - Only time moves the track, and each drop raises the day's pace until it reaches the top one (`Game`, days.stet).
 - The purse, the track and each handful that's dropped all go by the day's number of coins (`Game`).
-- The ring is right for any purse and any handful, including one that runs past the last coin to the first (`Round.drop`).
+- The ring is right for any purse and any handful, including one that runs past the last coin to the first, or across an empty place (`Round.drop`).
 
 **2. A coin is marked good or fake only when the results and the stated number of fakes prove it.** It's proved that:
 
@@ -113,6 +113,13 @@ The compiler checks that there's no way round those moves:
 - The trap isn't opened or let go, and no run goes on, unless a check for another tab's moves has passed first (app.stet). That the check notices them is only tested.
 - Entering a run's score keeps the higher one and leaves the days alone, and a day's score leaves the best run alone (`Ledger`).
 
+**5. An exposed fake is nailed to the counter.** It's proved that:
+
+- The list of nailed coins has just those that are marked fake, each once, and never a good one (`Evidence`, `nails_just_the_exposed`). That the page draws those coins on the counter, and the rest on the track, is only tested.
+- Until new coins are dealt, that list only grows at its end (`Game`).
+- The trap never catches a nailed coin, and catches every other that reaches it while it's open (`Game.caught`).
+- A press that sees only empty places, or none at all, lets nothing fall and costs no drop (`Game.close_trap`).
+
 **What the player is told.** It's proved that:
 
 - The lists that the sentences are made from have just the coins that were dropped, cleared or exposed, and a solved purse's list of fakes has all of them (`Handful.coins`, `Evidence.coins_marked`, `newly_marked`, `names_coins_truly`).
@@ -138,6 +145,9 @@ The compiler checks that there's no way round those moves:
 - The zigzags and the marks together leave out nothing that the drops showed, on generated rounds.
 - Which sentence follows a drop, against a plain model, and how a list of coins is worded, by reading it back.
 - That no cut is more even than the hint, on generated rounds, and that each layout of a small purse is dealt about as often.
+- That an empty place makes no tick and leaves a lap as long, and which coin has the white ring.
+- That a reload keeps the nailed coins in their order, and that a run which was saved before fakes were nailed keeps its rings.
+- That nailed coins are clear of the handful, the ripple and a run's plate, in four window sizes, and that their numbers fit a phone. A fake's slide to its nail isn't tested.
 - The stars, the dial's other words, and that the track rolls at the day's pace.
 - That the browser asks just while a round is under way, and what staying and leaving do. A page test's tab always agrees to leave, so test/leaving.mjs also stays at a real Chromium's question, after a reload, a close and a move to another page.
 - That moving to another window puts the coins back. That script sends the page the browser's blur event, in place of a real second window.
