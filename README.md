@@ -75,42 +75,46 @@ The browser keeps one run, and saves it as each handful is let go. While it's un
 
 ## The rules, and what's proved
 
+Here a *move* is one step of the game, such as opening the trap, letting go, dealing or letting time pass. Reloading or leaving the page isn't one. A *layout* is one way of hiding the fakes among the coins.
+
 **1. A handful rings false exactly when it contains a fake.** It's proved that:
 
-- A handful is just the coins whose places reached the trap while it was open, less any that are nailed, in the order that they came (`Track.swept`, `Track.caught`).
+- A handful is just the coins that reached the trap while it was open, in the order that they came (`Track.swept`, `Track.caught`).
 - Closing the trap releases that handful, and no other move releases one. It lands once and unaltered as time passes, unless the player gives up first (`Game`).
 - Only time moves the track, and each drop raises the day's pace until it reaches the top one (`Game`, days.stet).
-- The purse, the track and each handful that's dropped all go by the day's number of coins (`Game`).
+- The purse and the track have the day's number of coins, and each handful is cut from a track of that size (`Game`).
 - The ring is right for any purse and any handful, including one that runs past the last coin to the first, or across an empty place (`Round.drop`).
 
 **2. A coin is marked good or fake only when the results and the stated number of fakes prove it.** It's proved that:
 
-- A mark agrees with every way of hiding that many fakes that fits the results, and a coin stays unmarked only while it could still be either (`Evidence.mark`).
+- A mark agrees with every layout that fits the results and the number of fakes, and a coin stays unmarked only while it could still be either (`Evidence.mark`).
 - So no fake is passed as good, and no good coin is condemned (`Round.marks`).
 - A round counts as solved exactly when every coin has its true mark (`Round.is_solved`).
 
 **3. The fakes never change during a round.** It's proved that:
 
 - A purse hides as many fakes as its day states, and no move changes them, except a new deal (`Round`, `Game`).
-- From when an ordinary round's first handful is let go until the purse is solved, the only move that deals is giving up, and the page makes it only after a yes in a dialog (`Game.move_on`, app.stet).
+- While an ordinary round is under way, the only move that deals new coins is giving up, which needs a yes in a dialog (`Game.move_on`, app.stet).
 - No move loses or alters a drop, except a new deal (`Game`).
 
-The compiler checks that there's no way round those moves:
+Those moves are made in vault.stet, and the compiler checks that no other file can go round them:
 
 - The game is a var in vault.stet, and only a var's own file can change it. So no other file, shop.stet included, can put another game in its place, whether that's a new one, one that was given up, or an earlier copy of the same round.
 - Only `vault.give_up` can give up a purse. It asks the question itself, so its callers can't reuse a yes (app.stet).
-- Coins can only be dropped through vault.stet, so another file can't play a copy of the game instead. The one exception rings the handfuls that a run has already paid for (app.stet).
+- Coins can only be dropped through vault.stet, so another file can't play a copy of the game instead. The one exception is `Run.round`, which replays the handfuls that a run has already paid for (app.stet).
 - Apart from the first game, only the buttons for the days and the run, those that follow a finished purse, and catching up with another tab can deal (app.stet).
 
 **4. A run is played on one stock of drops.** It's proved that:
 
 - The drops left are the starting stock, plus what the purses have paid, less the handfuls that were let go, and never below zero. The closing accounts add up to them (`Run`, `Run.accounts`).
 - A purse pays its par, less one for each week gone, and at least 1 (`pay_of`). That the stock starts at 5, and which day and week a purse has, are only tested.
-- Letting go of a handful costs exactly one drop, and no other move costs any. The trap is never open without a drop to pay with (`Game`).
-- A run goes on exactly when its purse is solved and it hasn't been ended. No other move changes its fakes (`Run.go_on`, `Run`).
-- A run is over exactly when it was ended, or its last drop has left a coin unmarked, and no move changes it after that. It's only ended after a yes in a dialog (`comes_back_as_it_was`, `Run`, app.stet).
-- A run's purse is a `Game` like any other, so rules 1 and 2 cover it. Its saved text reads back as the same run, which has the same fakes, rings and marks (`reads_back`, `comes_back_as_it_was`).
-- The trap isn't opened or let go, and no run goes on, unless a check for another tab's moves has passed first (app.stet). That the check notices them is only tested.
+- Letting go of a handful costs exactly one drop, and no other move costs any (`Game`).
+- The trap is shut whenever the run says that it can't pay (`Game`). That it says so just when no drops are left, or it has been ended, is only tested.
+- A run can go on to its next purse exactly when this one is solved and the run hasn't been ended. No other move changes its fakes (`Run.go_on`, `Run`).
+- A run is over exactly when it was ended, or its last drop has left a coin unmarked, and no move changes it after that. Ending it early needs a yes in a dialog (`comes_back_as_it_was`, `Run`, app.stet).
+- Rules 1 and 2 hold in a run too, since its purse is a `Game` like any other.
+- A saved run reads back with the same fakes, rings and marks (`reads_back`, `comes_back_as_it_was`). That's only for this version of the page: the one from before fakes were nailed can change a ring, or take a solved purse for a lost run.
+- The page checks for another tab's moves before it opens the trap, lets go or goes on to the next purse (app.stet). That the check notices them is only tested.
 - Entering a run's score keeps the higher one and leaves the days alone, and a day's score leaves the best run alone (`Ledger`).
 
 **5. An exposed fake is nailed to the counter.** It's proved that:
@@ -118,16 +122,16 @@ The compiler checks that there's no way round those moves:
 - The list of nailed coins has just those that are marked fake, each once, and never a good one (`Evidence`, `nails_just_the_exposed`). That the page draws those coins on the counter, and the rest on the track, is only tested.
 - Until new coins are dealt, that list only grows at its end (`Game`).
 - The trap never catches a nailed coin, and catches every other that reaches it while it's open (`Game.caught`).
-- A press that sees only empty places, or none at all, lets nothing fall and costs no drop (`Game.close_trap`).
+- If no coin reaches the trap during a press, nothing falls and no drop is spent, however many empty places go by (`Game.close_trap`).
 
 **What the player is told.** It's proved that:
 
-- The lists that the sentences are made from have just the coins that were dropped, cleared or exposed, and a solved purse's list of fakes has all of them (`Handful.coins`, `Evidence.coins_marked`, `newly_marked`, `names_coins_truly`).
-- The list that "Possible answers" and the dial count has each layout that fits exactly once (`Evidence`).
-- The dial's figure is the share of those that would ring false, to the nearest percent, except that it's never rounded to 0 or 100 (`odds_of`, `Odds.percent_false`).
+- The lists of coins that were dropped, cleared or exposed are exact, and a solved purse's list of fakes leaves none out (`Handful.coins`, `Evidence.coins_marked`, `newly_marked`, `names_coins_truly`). Putting them into sentences is only tested.
+- Each layout that fits the results is counted once, and no other is, for "Possible answers" and for the dial (`Evidence`).
+- The dial's figure is the share of those layouts in which the handful would ring false, to the nearest percent. It's 0 or 100 only when the ring is certain (`odds_of`, `Odds.percent_false`).
 - Its words are "sure to ring true" or "sure to ring false" exactly when that's certain, so the ring never contradicts them (`is_sure_just_when_certain`).
-- Each stretch that's picked for a zigzag holds a fake, and two that share a coin get different lanes (clues.stet).
-- Entering a score keeps that day's lower one, and leaves the other days alone (`Ledger.enter`).
+- A zigzag's stretch holds a fake, and two zigzags that share a coin get different lanes (clues.stet). That the fake is still hidden, and not one that's already exposed, is only tested.
+- Entering a score keeps that day's lower one, and leaves the other days alone (`Ledger.enter`). Which score is entered, and that a hint sets no record, are only tested.
 - A true ring is never given a harsh tone, nor a false one a pure tone (`sounds.ring`). No tone is sent unless the speaker has just said that it's running (`sounds.play`).
 
 ### Where the proofs stop
@@ -135,9 +139,9 @@ The compiler checks that there's no way round those moves:
 - No claim says what a view draws, or which values it passes to these functions. Nor does one say that a key or a frame reaches the game.
 - The claims about the page assume Stet's experimental model of pages, and most claims cover only calls that don't panic.
 - They can't say when the first game is dealt, so `first_game` checks at run time that the page is still loading.
-- A move means a method of `Game` or `Round`, including one that's added later. A plain function in their own files could go round those claims, and there's none.
+- In the code, a move is a method of `Game`, `Round` or `Run`, including one that's added later. A plain function in their own files could go round those claims, but none does.
 - **Rule 3 still rests on reading vault.stet,** which has about 110 lines. No claim would stop that file from assigning another game to its var, lending the var out, or dealing twice for one yes. It does none of these, and a test checks that no control brings back a purse that was given up.
-- **Rule 4's claims are about one run, and not about which copy of it a page has.** That each move is saved, and that a page takes the newest copy, rest on tests and on reading vault.stet and keeper.stet. The compiler checks that only vault.stet begins a run or hands one to keeper.stet.
+- **Rule 4's claims are about one run, and not about which copy of it a page has.** That each move is saved, that a page takes the newest copy, and that a new run never replaces an unfinished one, rest on tests and on reading vault.stet and keeper.stet. The compiler checks that only vault.stet begins a run or hands one to keeper.stet.
 
 ## What's only tested
 
