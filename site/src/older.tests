@@ -2,8 +2,10 @@
 import json
 import test_tabs { BrowserTab, css, open_blank_tab, wait }
 import ./handful { Handful }
-import ./helpers { wednesday_run, whole_purse }
-import ./player { cut, end_run, marked, nailed, standing, till_roll }
+import ./helpers { take_par, wednesday_run, whole_purse }
+import ./player {
+  choose_day, choose_run, cut, end_run, marked, nailed, open_run, standing, till_roll,
+}
 import ./run { Run }
 
 with test_tabs
@@ -94,4 +96,65 @@ test "a run from the page that brought in the nails carries over with its true r
   expect_five_coins_cleared(tab)
   tab.reload()
   expect_five_coins_cleared(tab)
+}
+
+type Stage = just_opened | half_solved | set_aside | ended | unsaved | lost
+
+fn bring_to(tab: BrowserTab, stage: Stage) {
+  match stage {
+    :just_opened => {}
+    :half_solved => _ = cut(tab, 1, 4)
+    :set_aside => choose_day(tab, "Friday")
+    :ended => end_run(tab)
+    :unsaved | :lost => {
+      tab.set_storage_full(true)
+      _ = cut(tab, 1, 4)
+      tab.set_storage_full(false)
+      if stage == :lost { tab.reload() }
+    }
+  }
+
+  wait(2s)
+}
+
+// All that a tab could leave in place of a run: the run as it was, any move in it, another run,
+// something that can't be read, or nothing.
+fn all_that_could_follow(run: Run) -> List<Text?> {
+  var dropped = run, solved = run, ended = run
+  dropped.spend(whole_purse(run))
+  take_par(edit solved)
+  var gone_on = solved
+  expect gone_on.go_on(1)
+  ended.end()
+  [run, dropped, solved, gone_on, ended, Run(2)].map(it => some(json.encode(it)))
+    + ["nonsense", none]
+}
+
+// An empty press comes first, since that makes a tab catch up.
+fn run_as_seen(tab: BrowserTab) -> List<Text> {
+  tab.press("space")
+  [standing(tab)] + till_roll(tab) + tab.texts(css(".run, .coin.good, .coin.fake, .sign"))
+}
+
+test "nothing that an older tab saves alters, replaces or revives a run that this page has opened" {
+  set_time_limit(120s)
+  was_carried_over = each(true, false)
+  tab = if was_carried_over { open_after_older_page(before_the_nails([])) } else { open_run() }
+  bring_to(tab, each(Stage.all))
+  texts = all_that_could_follow(wednesday_run())
+  seen = run_as_seen(tab)
+  for text in texts {
+    for is_heard in [false, true] {
+      save_in_older_tab(tab, text, is_heard)
+      expect run_as_seen(tab) == seen
+    }
+  }
+
+  tab.reload()
+  reopened = run_as_seen(tab)
+  for text in texts {
+    save_in_older_tab(tab, text, is_heard: false)
+    tab.reload()
+    expect run_as_seen(tab) == reopened
+  }
 }
