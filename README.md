@@ -31,7 +31,7 @@ Its place on the track stays empty, so the other coins keep their numbers and pl
 - A handful can reach across an empty place, and so can a hint or a zigzag. The white ring goes to the next coin that can be caught.
 - A handful of everything that's still rolling is called, say, "all 9 coins on the track".
 - Coins are nailed to the counter's front, below the ripple. They go from left to right in the order that they were exposed, so none has to move for another.
-- A run that was saved before fakes were nailed keeps its rings, even for a handful that had an exposed fake in it. But a tab that's still running that older page takes a handful to include the empty places that it reached across, so reload it before playing on there.
+- A run that was saved before fakes were nailed keeps its rings, even for a handful that had an exposed fake in it.
 
 ### Leaving a round
 
@@ -73,6 +73,18 @@ The browser keeps one run, and saves it as each handful is let go. While it's un
 - **Nothing stops a player who reads or edits the browser's storage,** which holds the fakes and the drops.
 - A browser has no lock on its storage, and writes it to disk a little later. So it may lose a move if two tabs make one within a few milliseconds, or the latest moves if it's killed.
 
+### Tabs that run an older page
+
+This must always hold:
+
+- No other tab, even one running an older page, changes a ring of your run, gives a drop back, or ends or replaces the run without your agreeing.
+
+So this page keeps its run where no earlier page looks.
+
+- An unfinished run that any earlier page saved is carried over, with its rings and drops, as soon as this page finds it. Older tabs then lose sight of it.
+- **Once this page has begun a run or carried one over, it ignores every run that an older tab saves in that browser.** Such a run can be played in the older tab, but it's gone when that tab is reloaded.
+- Carrying a run over needs no more room, so it works when storage is full. If the browser still won't save it, it plays on in that tab alone, as above.
+
 ## The rules, and what's proved
 
 Here a *move* is one step of the game, such as opening the trap, letting go, dealing or letting time pass. Reloading or leaving the page isn't one. A *layout* is one way of hiding the fakes among the coins.
@@ -113,7 +125,7 @@ Those moves are made in vault.stet, and the compiler checks that no other file c
 - A run can go on to its next purse exactly when this one is solved and the run hasn't been ended. No other move changes its fakes (`Run.go_on`, `Run`).
 - A run is over exactly when it was ended, or its last drop has left a coin unmarked, and no move changes it after that. Ending it early needs a yes in a dialog (`comes_back_as_it_was`, `Run`, app.stet).
 - Rules 1 and 2 hold in a run too, since its purse is a `Game` like any other.
-- A saved run reads back with the same fakes, rings and marks (`reads_back`, `comes_back_as_it_was`). That's only for this version of the page: the one from before fakes were nailed can change a ring, or take a solved purse for a lost run.
+- A saved run reads back with the same fakes, rings and marks (`reads_back`, `comes_back_as_it_was`). That's only for this version of the page. That an older one can't reach the run, and that its own run carries over, are only tested.
 - The page checks for another tab's moves before it opens the trap, lets go or goes on to the next purse (app.stet). That the check notices them is only tested.
 - Entering a run's score keeps the higher one and leaves the days alone, and a day's score leaves the best run alone (`Ledger`).
 
@@ -158,6 +170,7 @@ Those moves are made in vault.stet, and the compiler checks that no other file c
 - That half speed earns the same stars and record.
 - A run's score and its best, and that it has no hints or stars.
 - That no reload, other tab or other day alters a run. Page tests also use tabs that miss each other's moves, full storage and damaged runs. The script tries Chromium's own Back button, and storage that's refused.
+- That nothing an older tab saves alters, replaces or revives a run, and that a run is carried over only once. The tests write to storage as older pages do, and don't run those pages.
 - The controls and the saving. Page tests play whole days, interrupt gestures, use the other controls while a handful gathers or falls, overlap the keys and the mouse, and play in two tabs at once.
 - That no part is cut off or covered, in 60 window sizes, at the start of a day, after a drop and at the end, and in a run at a solved purse and at closing time.
 - Which tones are played and when, with a fake speaker. The first touch on a touch screen has no ticks, since the browser allows no sound until it ends.

@@ -103,3 +103,14 @@ export async function openTab({ beside, script = "" } = {}) {
   await tab.waitFor(".reading", "Monday")
   return tab
 }
+
+// This runs in the page, and leaves no room for one more character.
+export function fillStorage() {
+  let filler = ""
+  for (let size = 1 << 23; size >= 1; size >>= 1) {
+    try {
+      localStorage.setItem("filler", filler + "x".repeat(size))
+      filler += "x".repeat(size)
+    } catch {}
+  }
+}

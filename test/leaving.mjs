@@ -2,7 +2,7 @@
 // What a page test's tab can't do, tried on the built site in a real Chromium.
 import assert from "node:assert/strict"
 import { after, test } from "node:test"
-import { openTab, quit } from "./chromium.mjs"
+import { fillStorage, openTab, quit } from "./chromium.mjs"
 
 after(quit)
 
@@ -151,4 +151,24 @@ test("a run plays on if the browser begins to refuse storage in the middle of it
   await cut(tab, 5, 2)
   assert.deepEqual(await tab.texts(".stock .figure, .plate"), ["6", "Week 1 · Score 0 · Not saved"])
   await answer(tab, reload, { leaves: false })
+})
+
+test("an older page's run is carried over and kept, even if storage is full to the last character", async () => {
+  const tab = await openTab()
+  const older = JSON.stringify({
+    id: 1,
+    solved: [],
+    fakes: [false, false, true, false, false, false, false, false],
+    handfuls: [{ first: 0, size: 4, coin_count: 8 }],
+    drops_left: 7,
+    was_ended: false,
+  })
+  await tab.run(`localStorage.setItem("run", '${older}'); (${fillStorage})()`)
+  for (let visit = 0; visit < 2; visit++) {
+    await leave(tab, reload)
+    await tab.waitFor(".stock .figure", "7")
+    assert.deepEqual(await tab.texts(".plate, .toast"), ["Week 1 · Score 0"])
+    assert.deepEqual(await tillRoll(tab), ["A false ring from coins 1–4."])
+    assert.equal(await tab.run(`localStorage.getItem("run")`), null)
+  }
 })

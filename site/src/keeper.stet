@@ -3,15 +3,24 @@ import json
 import widgets/toasts
 import ./run { Run }
 
-pub const storage_key = "run"
+// A tab may go on running an earlier page, which would misread a newer run and save it back. So a
+// page that adds to what's saved needs a key that no earlier one uses.
+pub const storage_key = "r2"
+pub const older_key = "run"
+
+// This key is there, and empty, once this page has had a run. It outlasts that run's removal.
+// Together it and `storage_key` are no longer than `older_key`, so a run can be carried over even
+// when storage is full.
+const mark_key = "r"
 
 const unsaved_notice =
   "This browser can’t save your run. You can play on, but leaving the page will lose it."
+const unreadable_notice = "Your saved run couldn’t be read, so it was discarded."
 
 // What the browser held when this tab last read or wrote it.
 var last_seen = stored()
 
-pub var run: Run? = decode(@last_seen)
+pub var run: Run? = decode(@last_seen else older_copy())
 pub live unfinished: Run? = if @run is some(run) and not run.is_over() { run } else { none }
 
 // The browser has refused to keep the run, so only this tab has it.
@@ -20,16 +29,33 @@ pub live is_at_risk = @has_failed and @unfinished is not none
 
 fn stored() -> Text? { Storage.get(:local, storage_key) }
 
+// What an earlier page has saved only counts until this page has had a run.
+fn older_copy() -> Text? {
+  if Storage.get(:local, mark_key) is none { Storage.get(:local, older_key) } else { none }
+}
+
 fn decode(text: Text?) -> Run? { json.try_decode<Run>(try text) }
 
 fn warn(notice: Str) { toasts.show(notice, kind: :warning, duration: 10s) }
 
-task check_first_reading { discard_if_unreadable() }
+task check_first_reading {
+  carry_over()
+  discard_if_unreadable()
+}
+
+// The older copy goes first, to make room. If the save still fails, the run plays on unsaved, since
+// a copy that was left there could be changed by an older tab.
+fn carry_over() {
+  text = older_copy() else return
+  _ = Storage.set(:local, older_key, none)
+  older = decode(text) else return warn(unreadable_notice)
+  if not older.is_over() { save(older, text) }
+}
 
 fn discard_if_unreadable() {
   if @run is not none or @last_seen is none { return }
   remove_last_seen()
-  warn("Your saved run couldn’t be read, so it was discarded.")
+  warn(unreadable_notice)
 }
 
 fn remove_last_seen() {
@@ -38,6 +64,7 @@ fn remove_last_seen() {
 
 // Takes in whatever another tab has done, unless that would lose a run that's only here.
 pub fn read_again() {
+  if not @is_at_risk { carry_over() }
   text = stored()
   if text == @last_seen or @is_at_risk { return }
   if text is none and @unfinished is not none {
@@ -57,9 +84,13 @@ pub fn read_again() {
 }
 
 pub fn keep(latest: Run) {
-  if @run == latest { return }
-  (text, has_warned) = (json.encode(latest), @is_at_risk)
+  if @run != latest { save(latest, json.encode(latest)) }
+}
+
+fn save(latest: Run, text: Str) {
+  has_warned = @is_at_risk
   @run = latest
+  _ = Storage.set(:local, mark_key, "")
   @has_failed = not Storage.set_if_unchanged(:local, storage_key, @last_seen, text)
   if not @has_failed {
     @last_seen = text

@@ -3,8 +3,10 @@ import json
 import test_tabs { BrowserTab, css, open_blank_tab, wait }
 import ./handful { Handful }
 import ./helpers { take_par, wednesday_run, whole_purse }
+import ./keeper { storage_key }
 import ./player {
-  choose_day, choose_run, cut, end_run, marked, nailed, open_run, standing, till_roll,
+  choose_day, choose_run, cut, end_run, marked, nailed, open_run, open_shop, standing, till_roll,
+  times_asked,
 }
 import ./run { Run }
 
@@ -157,4 +159,55 @@ test "nothing that an older tab saves alters, replaces or revives a run that thi
     tab.reload()
     expect run_as_seen(tab) == reopened
   }
+}
+
+test "until this page has had a run, it takes over one that an older tab begins" {
+  tab = open_shop()
+  var ended = Run(1)
+  ended.end()
+  save_in_older_tab(tab, each(json.encode(ended), "nonsense"))
+  tab.reload()
+  is_heard = each(true, false)
+  save_in_older_tab(tab, before_the_nails([(3, 1)]), is_heard)
+  expect tab.texts(css(".run strong")) == [if is_heard { "Your run" } else { "Start a run" }]
+  choose_run(tab)
+  expect standing(tab) == "Week 1 · Score 2 · 10 drops left"
+}
+
+test "an older page's run that can't be read is discarded, with one notice" {
+  notice = "Your saved run couldn’t be read, so it was discarded."
+  tab = open_after_older_page("nonsense")
+  expect tab.texts(css(".toast span")) == [notice] and standing(tab) == ""
+  tab.reload()
+  expect not tab.is_visible(notice)
+}
+
+test "a run that's carried over but can't be saved plays on, out of an older tab's reach" {
+  tab = open_blank_tab()
+  save_in_older_tab(tab, before_the_nails([(3, 1)]))
+  tab.set_storage_full(true)
+  tab.visit("/")
+  expect tab.has_text(css(".toast"), "This browser can’t save your run.")
+  expect tab.stored(:local, "run") is none
+  tab.set_storage_full(false)
+  save_in_older_tab(tab, json.encode(Run(2)))
+  expect standing(tab) == "Week 1 · Score 2 · Not saved · 10 drops left"
+  expect not cut(tab, 1, 5)
+  tab.reload()
+  expect_five_coins_cleared(tab)
+  expect times_asked(tab) == 0
+}
+
+// If this fails, tabs that are open today would misread what's now saved. Give it a new key.
+test "a run under this page's key has just the fields that this page knows" {
+  tab = open_after_older_page(before_the_nails([(3, 1)]))
+  _ = cut(tab, 1, 5)
+  expect storage_key == "r2"
+  expect tab.stored(:local, storage_key)
+    == [
+      `{"id":1,"solved":[{"paid":3,"took":3},{"paid":4,"took":4}],`,
+      `"fakes":[false,false,true,false,false,false,false,true,false,false],`,
+      `"handfuls":[{"first":2,"size":1,"coin_count":10,"nailed":[]},`,
+      `{"first":0,"size":6,"coin_count":10,"nailed":[2]}],"drops_left":9,"was_ended":false}`,
+    ].join("")
 }

@@ -2,6 +2,7 @@
 import json
 import test_tabs { BrowserTab, becomes_true, css, open_tab, wait }
 import ./geometry { Point }
+import ./keeper { storage_key }
 import ./run { Run }
 
 // The game plays the same muted and with fewer frames, and is much quicker to test.
@@ -193,7 +194,7 @@ pub fn accounts(tab: BrowserTab) -> List<Text> { tab.texts(css(".takings tbody t
 
 pub fn open_kept_run(run: Run) -> BrowserTab {
   tab = open_shop()
-  tab.store(:local, "run", json.encode(run))
+  tab.store(:local, storage_key, json.encode(run))
   tab.reload()
   tab
 }

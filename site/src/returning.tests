@@ -1,6 +1,7 @@
 import json
 import test_tabs { css }
 import ./helpers { run_at, take_par, whole_purse }
+import ./keeper { storage_key }
 import ./player {
   accounts, choose_day, cut, day_dealt, end_run, gather, halve_monday, marked, open_kept_run,
   open_run, open_shop, standing, till_roll, times_asked,
@@ -98,7 +99,7 @@ test "a kept run that can't be read is discarded with a notice, and the best sco
   notice = "Your saved run couldn’t be read, so it was discarded."
   tab = open_shop()
   tab.store(:local, "ledger", `{"fewest_drops": {"monday": 4}, "best_run": 9}`)
-  tab.store(:local, "run", text, is_heard: false)
+  tab.store(:local, storage_key, text, is_heard: false)
   tab.reload()
   expect tab.is_visible(notice) and day_dealt(tab) == "Tuesday" and standing(tab) == ""
   expect tab.texts(css(".best-run, .best")) == ["best 9", "best 4"]

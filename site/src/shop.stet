@@ -58,6 +58,7 @@ pub fn give_up(chosen: Choice) -> Bool {
 }
 
 live other_tabs = storage.watch(keeper.storage_key, on.outside_change: _ = catch_up())
+live older_tabs = storage.watch(keeper.older_key, on.outside_change: _ = catch_up())
 
 fn catch_up() -> Bool {
   was_behind = vault.catch_up()

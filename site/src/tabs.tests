@@ -1,6 +1,7 @@
 import json
 import test_tabs { BrowserTab, css, wait }
 import ./helpers { run_at, take_par, whole_purse }
+import ./keeper { storage_key }
 import ./player {
   choose_day, choose_run, cut, day_dealt, end_run, gather, marked, open_kept_run, open_run,
   open_second_tab, open_shop, standing, till_roll,
@@ -9,11 +10,11 @@ import ./run { Run }
 
 with test_tabs
 
-fn kept_run(tab: BrowserTab) -> Run { json.decode<Run>(tab.stored(:local, "run") else "") }
+fn kept_run(tab: BrowserTab) -> Run { json.decode<Run>(tab.stored(:local, storage_key) else "") }
 
 // A tab that's frozen, or waiting for the Back button, doesn't hear of another's move.
 fn keep_unheard(tab: BrowserTab, run: Run) {
-  tab.store(:local, "run", json.encode(run), is_heard: false)
+  tab.store(:local, storage_key, json.encode(run), is_heard: false)
 }
 
 test "two tabs play one run" {
@@ -116,12 +117,12 @@ test "another tab's run leaves an ordinary round alone" {
 test "a tab whose run has gone or been damaged says so, and opens an ordinary day" {
   is_damaged = each(false, true)
   tab = open_run()
-  tab.store(:local, "run", if is_damaged { "nonsense" } else { none })
+  tab.store(:local, storage_key, if is_damaged { "nonsense" } else { none })
   wait(100ms)
   expect tab.has_text(
     css(".toast"),
     if is_damaged { "couldn’t be read" } else { "no longer saved" },
   )
   expect standing(tab) == "" and marked(tab, "unknown").size == 8
-  expect tab.stored(:local, "run") is none
+  expect tab.stored(:local, storage_key) is none
 }

@@ -1,6 +1,7 @@
 import json
 import test_tabs { BrowserTab, css, wait }
 import ./helpers { run_at }
+import ./keeper { storage_key }
 import ./player {
   choose_day, choose_run, cut, end_run, halve_monday, open_run, open_second_tab, open_shop,
   standing, till_roll, times_asked,
@@ -70,8 +71,8 @@ test "an unsaved run neither gives way to one that another tab begins, nor erase
   tab = open_unsaved_run()
   tab.set_storage_full(false)
   theirs = json.encode(run_at(2))
-  tab.store(:local, "run", theirs)
+  tab.store(:local, storage_key, theirs)
   _ = cut(tab, 1, 4)
   expect standing(tab) == "Week 1 · Score 0 · Not saved · 7 drops left"
-  expect tab.stored(:local, "run") == theirs
+  expect tab.stored(:local, storage_key) == theirs
 }
