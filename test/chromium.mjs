@@ -95,6 +95,8 @@ export async function openTab({ beside, script = "" } = {}) {
       }
       throw new Error(`${selector} never read ${text}`)
     },
+    resize: (width, height) => tab.send("Emulation.setDeviceMetricsOverride", { width, height, deviceScaleFactor: 1, mobile: false }),
+    close: () => send("Target.closeTarget", { targetId }),
     space: type => tab.send("Input.dispatchKeyEvent", { type, key: " ", code: "Space", windowsVirtualKeyCode: 32 }),
   }
   await tab.send("Page.enable")
@@ -113,4 +115,9 @@ export function fillStorage() {
       filler += "x".repeat(size)
     } catch {}
   }
+}
+
+// This runs in the page, before the page's own script.
+export function refuseStorage() {
+  Object.defineProperty(window, "localStorage", { get() { throw new DOMException("denied", "SecurityError") } })
 }

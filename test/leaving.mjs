@@ -2,7 +2,8 @@
 // What a page test's tab can't do, tried on the built site in a real Chromium.
 import assert from "node:assert/strict"
 import { after, test } from "node:test"
-import { fillStorage, openTab, quit } from "./chromium.mjs"
+import { fillStorage, openTab, quit, refuseStorage } from "./chromium.mjs"
+import { cut, gather, letGo, tillRoll } from "./player.mjs"
 
 after(quit)
 
@@ -12,24 +13,6 @@ async function openThursday() {
   await tab.waitFor(".reading", "Thursday")
   return tab
 }
-
-async function gather(tab, first, size) {
-  await tab.waitFor(".coin.next", `${first}`)
-  await tab.space("keyDown")
-  await tab.waitFor("#trap", `Let go to drop ${size} coins`)
-}
-
-async function letGo(tab) {
-  await tab.space("keyUp")
-  await tab.wait(400)
-}
-
-async function cut(tab, first, size) {
-  await gather(tab, first, size)
-  await letGo(tab)
-}
-
-const tillRoll = tab => tab.texts(".receipt li svg")
 
 async function expectShutAndEmpty(tab) {
   assert.deepEqual(await tab.texts(".trap.open"), [])
@@ -134,8 +117,7 @@ test("a page that Back brings out of memory has caught up with another tab", asy
 })
 
 test("a browser that refuses all storage plays a run, and staying at its question keeps it", async () => {
-  const refuse = `{ get() { throw new DOMException("denied", "SecurityError") } }`
-  const tab = await openRun({ script: `Object.defineProperty(window, "localStorage", ${refuse})` })
+  const tab = await openRun({ script: `(${refuseStorage})()` })
   await cut(tab, 1, 4)
   await answer(tab, reload, { leaves: false })
   await cut(tab, 5, 2)
