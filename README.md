@@ -85,6 +85,14 @@ So this page keeps its run where no earlier page looks.
 - **Once this page has begun a run or carried one over, it ignores every run that an older tab saves in that browser.** Such a run can be played in the older tab, but it's gone when that tab is reloaded.
 - Carrying a run over needs no more room, so it works when storage is full. If the browser still won't save it, it plays on in that tab alone, as above.
 
+### Keeping the game in sight
+
+This must always hold:
+
+- No notice keeps you from opening the trap or going on.
+
+A notice says when a score, a setting or a run can't be saved. Every notice is drawn near the top of the page, clear of the tools, the trap's arrow and the buttons, and the page scrolls there when one comes. If there are too many for that space, they scroll within it.
+
 ## The rules, and what's proved
 
 Here a *move* is one step of the game, such as opening the trap, letting go, dealing or letting time pass. Reloading or leaving the page isn't one. A *layout* is one way of hiding the fakes among the coins.
@@ -169,10 +177,11 @@ Those moves are made in vault.stet, and the compiler checks that no other file c
 - That moving to another window puts the coins back. That script sends the page the browser's blur event, in place of a real second window.
 - That half speed earns the same stars and record.
 - A run's score and its best, and that it has no hints or stars.
-- That no reload, other tab or other day alters a run. Page tests also use tabs that miss each other's moves, full storage and damaged runs. The script tries Chromium's own Back button, and storage that's refused.
+- That no reload, other tab or other day alters a run. Page tests also use tabs that miss each other's moves, full storage and damaged runs. test/leaving.mjs tries Chromium's own Back button, and storage that's refused or really full.
 - That nothing an older tab saves alters, replaces or revives a run, and that a run is carried over only once. The tests write to storage as older pages do, and don't run those pages.
 - The controls and the saving. Page tests play whole days, interrupt gestures, use the other controls while a handful gathers or falls, overlap the keys and the mouse, and play in two tabs at once.
 - That no part is cut off or covered, in 60 window sizes, at the start of a day, after a drop and at the end, and in a run at a solved purse and at closing time.
+- That no notice covers the arrow or a button, in 31 window sizes, and that a finger can play past one with storage full or refused (test/sight.mjs).
 - Which tones are played and when, with a fake speaker. The first touch on a touch screen has no ticks, since the browser allows no sound until it ends.
 - What the page draws, including that it shows the proved rings, marks and odds, and that the coin at the arrow is the one that's caught. The zigzags are read back through a round of Saturday, and with up to ten crossing at once.
 
@@ -180,14 +189,14 @@ Nobody has listened to the sounds.
 
 ## The code
 
-It's all in site/src, apart from the script in test/, which needs Node and Chromium.
+It's all in site/src, apart from the scripts in test/, which need Node and Chromium.
 
 | Part | Files |
 |-|-|
 | The rules, which have no vars or views | handful, layouts, evidence, round, track, run, game, clues, advice, days, ledger |
 | Positions and sentences | geometry, poses, flight, words |
 | State, input and sound | vault, keeper, shop, scores, preferences, controls, tools, sounds, speaker |
-| Views | app, machine, slate, dial, coin, ripple, scenery, cat, receipt, takings, week, help |
+| Views | app, machine, slate, dial, coin, ripple, scenery, cat, receipt, takings, week, help, warnings |
 
 The page uses Stet's look, icons, dialog, tooltips and shortcuts, data_table for the closing accounts, and toasts for trouble with saving a run. It leaves out these parts:
 

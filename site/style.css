@@ -22,8 +22,53 @@
 
 body {
   margin: 0;
+  /* The look would leave room at the foot for a notice. */
+  padding: 0;
   background: #2a160c;
 }
 
-/* At the bottom, a notice would cover the trap's button. */
-.toasts { --toasts-inset: 3.25rem 1rem auto auto }
+/* Stet's own notices and the toasts keep to a band below the tools, which ends above the trap's arrow
+   and the buttons in each of app.css's layouts. It scrolls with the page, so they can't slide under it. */
+#notices, .toasts {
+  --band-top: 3.25rem;
+  --band-height: max(128px, min(24svh, 70vw));
+  --first-share: min(0.45 * var(--band-height), 4em);
+  width: min(100% - 16px, 22em);
+  max-width: none;
+  overflow-y: auto;
+  font-size: min(1rem, 4.4vw, 4.4svh);
+  line-height: 1.2;
+}
+
+#notices {
+  position: absolute;
+  inset: var(--band-top) 8px auto auto;
+  max-height: var(--first-share);
+  padding: 0 0.75em;
+}
+
+/* The toasts' inline styles give way only to !important. */
+.toasts {
+  --taken: 0px;
+  --toasts-inset: calc(var(--band-top) + var(--taken)) 8px auto auto;
+  position: absolute !important;
+  max-height: calc(var(--band-height) - var(--taken)) !important;
+}
+
+.toasts.after-notice { --taken: var(--first-share) }
+#notices p { margin: 0; padding: 0.3em 0 }
+
+/* A toast that slid in would flash a scrollbar. */
+.toast {
+  width: auto;
+  max-width: none;
+  margin: 2px 0 0;
+  padding: 0.3em 0.75em;
+  font-size: inherit;
+  line-height: inherit;
+  animation: none;
+}
+
+@media (orientation: landscape) and (min-width: 30rem) and (max-height: 32rem) {
+  #notices, .toasts { --band-height: calc(53svh - var(--band-top)) }
+}

@@ -1,11 +1,11 @@
 import widgets/dialog
-import widgets/toasts
 import ./tools { Tools }
 import ./week { NextSteps, Week }
 import ./receipt { Accounts, Receipt }
 import ./scores
 import ./shop
 import ./vault
+import ./warnings { Warnings }
 import ./words
 import ./controls { TrapButton }
 import ./machine { Machine }
@@ -79,7 +79,7 @@ view Page() {
     }
     <Week class="week"/>
     <dialog.ConfirmDialog/>
-    <toasts.ToastList/>
+    <Warnings/>
   </main>
 }
 

@@ -1,7 +1,7 @@
 // Keeps the browser's one run, whether it's being played or has been set aside.
 import json
-import widgets/toasts
 import ./run { Run }
+import ./warnings { warn }
 
 // A tab may go on running an earlier page, which would misread a newer run and save it back. So a
 // page that adds to what's saved needs a key that no earlier one uses.
@@ -15,6 +15,7 @@ const mark_key = "r"
 
 const unsaved_notice =
   "This browser can’t save your run. You can play on, but leaving the page will lose it."
+
 const unreadable_notice = "Your saved run couldn’t be read, so it was discarded."
 
 // What the browser held when this tab last read or wrote it.
@@ -35,8 +36,6 @@ fn older_copy() -> Text? {
 }
 
 fn decode(text: Text?) -> Run? { json.try_decode<Run>(try text) }
-
-fn warn(notice: Str) { toasts.show(notice, kind: :warning, duration: 10s) }
 
 task check_first_reading {
   carry_over()
