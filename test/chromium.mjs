@@ -95,7 +95,8 @@ export async function openTab({ beside, script = "" } = {}) {
       }
       throw new Error(`${selector} never read ${text}`)
     },
-    resize: (width, height) => tab.send("Emulation.setDeviceMetricsOverride", { width, height, deviceScaleFactor: 1, mobile: false }),
+    resize: (width, height, deviceScaleFactor = 1) =>
+      tab.send("Emulation.setDeviceMetricsOverride", { width, height, deviceScaleFactor, mobile: false }),
     close: () => send("Target.closeTarget", { targetId }),
     space: type => tab.send("Input.dispatchKeyEvent", { type, key: " ", code: "Space", windowsVirtualKeyCode: 32 }),
   }

@@ -33,3 +33,24 @@ export async function touch(tab, selector, whileHeld = () => {}) {
   await whileHeld()
   await tab.send("Input.dispatchTouchEvent", { type: "touchEnd", touchPoints: [] })
 }
+
+export async function click(tab, selector) {
+  await tab.run(`document.querySelector("${selector}").click()`)
+  await tab.wait(100)
+}
+
+// Opens a run that has come this far, having taken par on each earlier purse of its first week.
+export async function openKeptRun(tab, { purse, fakes, handfuls }) {
+  const [pars, coinCount] = [[3, 4, 6, 7, 8, 11, 15], [8, 16, 10, 14, 20, 19, 24][purse]]
+  const run = {
+    id: 1,
+    solved: pars.slice(0, purse).map(par => ({ paid: par, took: par })),
+    fakes: Array.from({ length: coinCount }, (_, coin) => fakes.includes(coin + 1)),
+    handfuls: handfuls.map(([first, size]) => ({ first: first - 1, size, coin_count: coinCount })),
+    drops_left: 5 + pars[purse] - handfuls.length,
+    was_ended: false,
+  }
+  await tab.run(`localStorage.setItem("r2", '${JSON.stringify(run)}')`)
+  await Promise.all([tab.next("Page.loadEventFired"), tab.run("setTimeout(() => location.reload())")])
+  await tab.waitFor(".stock .figure", `${run.drops_left}`)
+}
