@@ -2,9 +2,9 @@
 // The page with the browser's forced colors, as in Windows' contrast themes.
 import assert from "node:assert/strict"
 import { after, test } from "node:test"
-import { openTab, quit } from "./chromium.mjs"
+import { fillStorage, openTab, quit } from "./chromium.mjs"
 import { look } from "./pixels.mjs"
-import { click, cut, openKeptRun } from "./player.mjs"
+import { boxesOf, click, cut, gather, letGo, openKeptRun, solve } from "./player.mjs"
 
 after(quit)
 
@@ -18,6 +18,11 @@ async function openWednesday(theme) {
   await cut(tab, 1, 5)
   await tab.wait(2000)
   return tab
+}
+
+async function pointAt(tab, selector) {
+  const [{ x, y, width, height }] = await boxesOf(tab, selector)
+  await tab.send("Input.dispatchMouseEvent", { type: "mouseMoved", x: x + width / 2, y: y + height / 2 })
 }
 
 const faint = parts => parts.filter(part => part.contrast < 4.5).map(part => `${part.name}: ${part.contrast.toFixed(1)}`)
@@ -37,6 +42,64 @@ for (const theme of ["light", "dark"]) {
     assert.deepEqual(wanted.filter(name => !words.some(word => word.name === name)), [])
     assert.deepEqual(faint([on, off, ...words.filter(word => wanted.includes(word.name))]), [])
     assert.ok(contrastOf(on, off) >= 2)
+    await tab.close()
+  })
+
+  test(`in a ${theme} theme, every word, figure and picture on every screen can be made out`, async () => {
+    const tab = await openWednesday(theme), found = []
+    async function read(screen, within) {
+      const { words, shapes } = await look(tab, within)
+      assert.ok(words.length > 0)
+      found.push(...faint([...words, ...shapes]).map(part => `${screen}: ${part}`))
+    }
+
+    await click(tab, "[aria-label=Mute]")
+    await pointAt(tab, ".run")
+    await gather(tab, 7, 2)
+    await read("gathering")
+    await letGo(tab)
+    for (let drop = 0; drop < 5; drop++) await cut(tab, 1, 1)
+    await tab.wait(2000)
+    await pointAt(tab, "[aria-label=Mute]")
+    await read("running out")
+    await solve(tab)
+    await pointAt(tab, ".next-steps .primary")
+    await read("a solved purse")
+    await click(tab, ".end-run")
+    await read("a question", "dialog[open]")
+    await click(tab, ".confirm-buttons .primary")
+    await tab.waitFor(".takings th", "Week")
+    await read("closing time", "main > :is(.front, .till, .week), .sign")
+    await click(tab, "[aria-label=Help]")
+    await read("the help", "dialog[open]")
+    await click(tab, ".help .primary")
+
+    await click(tab, ".day")
+    await solve(tab)
+    await read("a solved day")
+    await click(tab, ".day:last-child")
+    await click(tab, "[aria-label=Hint]")
+    await pointAt(tab, ".day")
+    await read("a hint on Sunday")
+    await tab.run(`(${fillStorage})()`)
+    await click(tab, "[aria-label=Mute]")
+    await click(tab, ".run")
+    await read("notices", "#notices, .toasts, .plate")
+    assert.deepEqual(found, [])
+    await tab.close()
+  })
+
+  test(`a ${theme} theme sets apart the chosen day, each setting that's on, and the till roll's marks`, async () => {
+    const tab = await openWednesday(theme)
+    const shapes = async selector => (await look(tab, "main", selector)).shapes
+    const [good, , fake, , , , unknown] = await shapes(".heading circle")
+    for (const pair of [[good, fake], [good, unknown], [fake, unknown]]) assert.ok(contrastOf(...pair) >= 1.3)
+
+    for (const button of [".day", ".run", "[aria-label=Mute]", "[aria-label='Half speed']"]) {
+      const [before] = await shapes(button)
+      await click(tab, button)
+      assert.ok(contrastOf(before, (await shapes(button))[0]) >= 2, button)
+    }
     await tab.close()
   })
 }

@@ -42,16 +42,16 @@ async function compare(pictures, within, shapes) {
     }
   }
 
-  const root = document.querySelector(within), words = []
-  for (const walker = document.createTreeWalker(root, NodeFilter.SHOW_TEXT); walker.nextNode(); ) {
-    const [node, range] = [walker.currentNode, new Range()]
-    range.selectNode(node)
+  const words = []
+  for (const walker = document.createTreeWalker(document.body, NodeFilter.SHOW_TEXT); walker.nextNode(); ) {
+    const [{ data, parentElement }, range] = [walker.currentNode, new Range()]
+    range.selectNode(walker.currentNode)
     const box = range.getBoundingClientRect()
-    if (node.data.trim() && box.width > 1 && !node.parentElement.closest(".sr-only")) {
-      words.push(measure(node.data.trim(), box, node.parentElement))
+    if (data.trim() && box.width > 1 && parentElement.closest(within) && !parentElement.closest(".sr-only")) {
+      words.push(measure(data.trim(), box, parentElement))
     }
   }
-  const drawn = [...root.querySelectorAll(shapes)]
+  const drawn = [...document.querySelectorAll(`:is(${within}) :is(${shapes})`)]
   return { words, shapes: drawn.map(it => measure(it.closest("[aria-label]")?.ariaLabel, it.getBoundingClientRect(), it)) }
 }
 
