@@ -93,6 +93,8 @@ This must always hold:
 
 A notice says when a score, a setting or a run can't be saved. Every notice is drawn near the top of the page, clear of the tools, the trap's arrow and the buttons, and the page scrolls there when one comes. If there are too many for that space, they scroll within it.
 
+With the browser's forced colors, words and figures take the theme's colors, except on the coins, the dial and the signs, which keep their own. The chosen day and a setting that's on have the theme's two colors swapped. On the till roll, a ring is told by its shape, and a coin is hollow until it's marked gold or red.
+
 ## The rules, and what's proved
 
 Here a *move* is one step of the game, such as opening the trap, letting go, dealing or letting time pass. Reloading or leaving the page isn't one. A *layout* is one way of hiding the fakes among the coins.
@@ -182,6 +184,7 @@ Those moves are made in vault.stet, and the compiler checks that no other file c
 - The controls and the saving. Page tests play whole days, interrupt gestures, use the other controls while a handful gathers or falls, overlap the keys and the mouse, and play in two tabs at once.
 - That no part is cut off or covered, in 60 window sizes, at the start of a day, after a drop and at the end, and in a run at a solved purse and at closing time.
 - That no notice covers the arrow or a button, in 31 window sizes, and that a finger can play past one with storage full or refused (test/sight.mjs).
+- That words and figures have a contrast of at least 4.5 to 1 with forced colors, on nine screens, and that the chosen day, the settings and the till roll's marks stand out. test/contrast.mjs measures pictures of Chromium's emulated light and dark themes, and not Windows' own.
 - Which tones are played and when, with a fake speaker. The first touch on a touch screen has no ticks, since the browser allows no sound until it ends.
 - What the page draws, including that it shows the proved rings, marks and odds, and that the coin at the arrow is the one that's caught. The zigzags are read back through a round of Saturday, and with up to ten crossing at once.
 

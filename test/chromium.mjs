@@ -1,7 +1,8 @@
 // Serves the built site, and plays it in Chromium through the DevTools protocol.
 import { spawn } from "node:child_process"
 import { EventEmitter, once } from "node:events"
-import { mkdtempSync, readFileSync, rmSync } from "node:fs"
+import { mkdtempSync, readFileSync } from "node:fs"
+import { rm } from "node:fs/promises"
 import { createServer } from "node:http"
 import { tmpdir } from "node:os"
 import { extname, join } from "node:path"
@@ -52,7 +53,9 @@ export async function quit() {
   chromium.kill()
   await once(chromium, "close")
   server.close().closeAllConnections()
-  rmSync(profile, { recursive: true, force: true, maxRetries: 10 })
+
+  // Chromium's helpers may still be writing, and unlike rmSync, this looks again on each retry.
+  await rm(profile, { recursive: true, force: true, maxRetries: 10 })
 }
 
 // This runs in the page. Frames come only when a test asks, so a slow machine plays the same game.
@@ -89,7 +92,7 @@ export async function openTab({ beside, script = "" } = {}) {
     wait: milliseconds => tab.run(`play(${milliseconds})`),
     texts: selector => tab.run(`[...document.querySelectorAll("${selector}")].map(it => it.ariaLabel ?? it.textContent)`),
     async waitFor(selector, text) {
-      for (let frame = 0; frame < 600; frame++) {
+      for (const deadline = Date.now() + 60_000; Date.now() < deadline; ) {
         if ((await tab.texts(selector))[0] === text) return
         await tab.wait(100)
       }

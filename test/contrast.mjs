@@ -31,16 +31,16 @@ const contrastOf = (one, other) => Math.max(one.lightness / other.lightness, oth
 for (const theme of ["light", "dark"]) {
   test(`a ${theme} theme shows a run's figures, the till roll's numbers and that half speed is on`, async () => {
     const tab = await openWednesday(theme)
-    const snail = async () => (await look(tab, ".tools")).shapes.find(shape => shape.name === "Half speed")
-    const off = await snail()
+    const halfSpeed = async () => (await look(tab, ".tools", "[aria-label='Half speed'], [aria-label='Half speed'] svg")).shapes
+    const [off, snailOff] = await halfSpeed()
     await click(tab, "[aria-label='Half speed']")
-    const on = await snail()
+    const [on, snailOn] = await halfSpeed()
 
     const { words } = await look(tab)
     const numbers = Array.from({ length: 10 }, (_, coin) => `${coin + 1}`)
     const wanted = ["drops left", "1/2", "exposed", "Your run", "Week 1 · Wednesday", ...numbers]
     assert.deepEqual(wanted.filter(name => !words.some(word => word.name === name)), [])
-    assert.deepEqual(faint([on, off, ...words.filter(word => wanted.includes(word.name))]), [])
+    assert.deepEqual(faint([snailOn, snailOff, ...words.filter(word => wanted.includes(word.name))]), [])
     assert.ok(contrastOf(on, off) >= 2)
     await tab.close()
   })
@@ -61,9 +61,11 @@ for (const theme of ["light", "dark"]) {
     for (let drop = 0; drop < 5; drop++) await cut(tab, 1, 1)
     await tab.wait(2000)
     await pointAt(tab, "[aria-label=Mute]")
+    await tab.waitFor(":popover-open [role=tooltip] kbd", "M")
     await read("running out")
     await solve(tab)
     await pointAt(tab, ".next-steps .primary")
+    await tab.waitFor(":popover-open [role=tooltip]", undefined)
     await read("a solved purse")
     await click(tab, ".end-run")
     await read("a question", "dialog[open]")
@@ -81,9 +83,10 @@ for (const theme of ["light", "dark"]) {
     await click(tab, "[aria-label=Hint]")
     await pointAt(tab, ".day")
     await read("a hint on Sunday")
-    await tab.run(`(${fillStorage})()`)
+    await tab.run(`localStorage.clear(); (${fillStorage})()`)
     await click(tab, "[aria-label=Mute]")
     await click(tab, ".run")
+    await tab.waitFor(".unsaved", " · Not saved")
     await read("notices", "#notices, .toasts, .plate")
     assert.deepEqual(found, [])
     await tab.close()
@@ -95,6 +98,8 @@ for (const theme of ["light", "dark"]) {
     const [good, , fake, , , , unknown] = await shapes(".heading circle")
     for (const pair of [[good, fake], [good, unknown], [fake, unknown]]) assert.ok(contrastOf(...pair) >= 1.3)
 
+    // Smaller pictures are quicker, and do for whole buttons.
+    await tab.resize(1000, 700)
     for (const button of [".day", ".run", "[aria-label=Mute]", "[aria-label='Half speed']"]) {
       const [before] = await shapes(button)
       await click(tab, button)

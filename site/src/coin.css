@@ -24,6 +24,10 @@ text { fill: var(--figure); font-size: 27px; font-weight: 700; text-anchor: midd
 .seal circle { fill: var(--seal); stroke: var(--paper); stroke-width: 1.5 }
 .seal path { fill: none; stroke: #fff; stroke-width: 2.5; stroke-linecap: round; stroke-linejoin: round }
 
+@media (forced-colors: active) {
+  .good { --figure: var(--ink) }
+}
+
 @media (prefers-reduced-motion: no-preference) {
   .seal { animation: stamp 0.35s ease-out }
 

@@ -16,3 +16,7 @@ ul {
 li { margin: 0 }
 svg { display: block; width: 3.25rem; margin: 0 auto 0.25rem; overflow: visible }
 path { fill: none; stroke: var(--false-glow); stroke-width: 3.5; stroke-linejoin: round }
+
+@media (forced-colors: active) {
+  path { stroke: CanvasText }
+}

@@ -41,3 +41,9 @@
 @keyframes throb {
   to { opacity: 0.55 }
 }
+
+/* A contrast theme takes the wall away, and leaves a drawing's own colors as they are. */
+@media (forced-colors: active) {
+  .tally, .figure { fill: CanvasText }
+  .running-out .lamp { animation: none }
+}

@@ -61,3 +61,11 @@ dd { margin: 0; font-weight: 700 }
 
 .end-run:hover { background: #33261a14 }
 .receipt:has(.end-run) .roll { max-height: max(3rem, 100svh - 31rem) }
+
+/* A contrast theme takes the paper away. A ring is then told by its shape, and an unmarked coin is hollow. */
+@media (forced-colors: active) {
+  .heading text { fill: CanvasText }
+  .unknown, .left-out, .jagged, .clean { stroke: CanvasText }
+  .unknown { fill: Canvas }
+  .fake { fill: var(--false-ink) }
+}

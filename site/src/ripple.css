@@ -13,3 +13,7 @@
 @keyframes spread {
   from { transform: scale(0) }
 }
+
+@media (forced-colors: active) {
+  .ripple { opacity: 1 }
+}

@@ -39,3 +39,18 @@ nav { display: grid; align-content: start; gap: 0.125rem }
 .won { fill: currentColor }
 .missed { opacity: 0.35 }
 .best { text-align: right }
+
+/* In a contrast theme, the chosen day has the theme's own two colors, swapped. */
+@media (forced-colors: active) {
+  .day, .run { background: Canvas }
+
+  :is(.day, .run)[aria-current="true"] {
+    forced-color-adjust: none;
+    border-color: CanvasText;
+    outline-color: CanvasText;
+    color: Canvas;
+    background: CanvasText;
+  }
+
+  :is(.day, .run)[aria-current="true"] :is(strong, small, .stars) { color: inherit }
+}
