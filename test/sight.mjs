@@ -3,7 +3,7 @@
 import assert from "node:assert/strict"
 import { after, test } from "node:test"
 import { fillStorage, openTab, quit, refuseStorage } from "./chromium.mjs"
-import { boxesOf, solve, tillRoll, touch } from "./player.mjs"
+import { boxesOf, cut, solve, tillRoll, touch } from "./player.mjs"
 
 after(quit)
 
@@ -92,3 +92,30 @@ test("a notice can be read whole when it comes, even if the page was scrolled", 
     await tab.close()
   }
 })
+
+const setTextSize = (tab, standard) => tab.send("Page.setFontSizes", { fontSizes: { standard } })
+const newsSize = tab => tab.run(`parseFloat(getComputedStyle(document.querySelector(".news")).fontSize)`)
+
+async function isInSight(tab) {
+  const [width, height] = await tab.run("[document.documentElement.clientWidth, innerHeight]")
+  const parts = await boxesOf(tab, ".rail, .channel, .news, .front button")
+  return parts.every(part => part.left >= 0 && part.right <= width && part.top >= 0 && part.bottom <= height)
+}
+
+for (const [width, height] of phones) {
+  test(`with text of 24 pixels at ${width} × ${height}, Monday's wheel and buttons show together`, async () => {
+    const tab = await openTab()
+    await tab.resize(width, height)
+    const usualSize = await newsSize(tab)
+    await setTextSize(tab, 24)
+    assert.equal(await newsSize(tab), 1.5 * usualSize)
+    assert.ok(await isInSight(tab), "at the start")
+    await cut(tab, 1, 4)
+    assert.ok(await isInSight(tab), "after a drop")
+    await solve(tab)
+    assert.deepEqual(await tab.texts(".front button"), ["Monday again", "On to Tuesday"])
+    assert.ok(await isInSight(tab), "once it's solved")
+    assert.equal(await tab.run("scrollY"), 0)
+    await tab.close()
+  })
+}
