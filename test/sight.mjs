@@ -3,12 +3,13 @@
 import assert from "node:assert/strict"
 import { after, test } from "node:test"
 import { fillStorage, openTab, quit, refuseStorage } from "./chromium.mjs"
-import { boxesOf, cut, solve, tillRoll, touch } from "./player.mjs"
+import { boxesOf, click, cut, gather, letGo, openKeptRun, solve, tillRoll, touch } from "./player.mjs"
 
 after(quit)
 
 const phones = [[390, 750], [360, 640], [640, 360]]
 const unsavedChange = "Your changes couldn't be saved on this device."
+const setTextSize = (tab, standard) => tab.send("Page.setFontSizes", { fontSizes: { standard } })
 
 for (const [storage, spoil] of Object.entries({ full: fillStorage, refused: refuseStorage })) {
   for (const [width, height] of [...phones, [1280, 800]]) {
@@ -75,13 +76,16 @@ test("no number of notices covers the arrow, a button or each other, in any wind
     for (let copies = 0; copies < 9; copies++) notice.after(notice.cloneNode(true))
   }`)
   assert.deepEqual(await windowsWhereSomethingIsCovered(tab), [])
+  await setTextSize(tab, 24)
+  assert.deepEqual(await windowsWhereSomethingIsCovered(tab), [])
   await tab.close()
 })
 
 test("a notice can be read whole when it comes, even if the page was scrolled", async () => {
-  for (const [width, height] of phones) {
+  for (const [width, height, textSize] of phones.flatMap(phone => [[...phone, 16], [...phone, 24]])) {
     const tab = await openTab({ script: `(${refuseStorage})()` })
     await tab.resize(width, height)
+    await setTextSize(tab, textSize)
     for (const cause of ["[aria-label=Mute]", ".run"]) {
       await tab.run(`scrollTo(0, 200); document.querySelector("${cause}").click()`)
       await tab.wait(100)
@@ -93,7 +97,6 @@ test("a notice can be read whole when it comes, even if the page was scrolled", 
   }
 })
 
-const setTextSize = (tab, standard) => tab.send("Page.setFontSizes", { fontSizes: { standard } })
 const newsSize = tab => tab.run(`parseFloat(getComputedStyle(document.querySelector(".news")).fontSize)`)
 
 async function isInSight(tab) {
@@ -119,3 +122,56 @@ for (const [width, height] of phones) {
     await tab.close()
   })
 }
+
+async function misfits(tab, screen) {
+  const found = []
+  for (const textSize of [16, 18, 20, 22, 24]) {
+    await setTextSize(tab, textSize)
+    for (const [width, height] of [...phones, [750, 390], [1280, 800], [1400, 800]]) {
+      await tab.resize(width, height)
+      await tab.run("scrollTo(0, 0)")
+      const parts = await boxesOf(tab, "h1, .tools button, .machine, .news, .front button, .till, .week")
+      const isCovered = parts.some(part => parts.some(other => other !== part && overlap(part, other)))
+      const spills = await tab.run(`[...document.querySelectorAll("html, header, .news, .front button")]
+        .some(it => it.scrollWidth > it.clientWidth || (it.matches("button") && it.scrollHeight > it.clientHeight))`)
+      const fits = (await isInSight(tab)) && !isCovered && !spills && (await newsSize(tab)) >= textSize
+      if (!fits) found.push(`${screen}, at ${width} × ${height} with text of ${textSize}`)
+    }
+  }
+  return found
+}
+
+// No drop can say more than this: a handful with three empty places, and two lists of four parts.
+const longestRing = "A false ring from coins 10–12, 14–16, 18–20, 22–24, 1 and 2."
+const longestLesson = "That clears coins 10–12, 14–16, 18–20 and 22–24, and exposes coins 13, 17, 21 and 23!"
+
+test("the wheel, the sentence and the buttons show together on every screen, with text of up to 24 pixels", async () => {
+  const tab = await openTab()
+  await openKeptRun(tab, { purse: 1, fakes: [3], handfuls: [] })
+  const found = await misfits(tab, "a new purse")
+  await gather(tab, 4, 12)
+  found.push(...(await misfits(tab, "gathering")))
+  await letGo(tab)
+  await solve(tab)
+  found.push(...(await misfits(tab, "a solved purse")))
+
+  // Wednesday has the longest name, and a hint makes the verdict longer.
+  await click(tab, ".day:nth-of-type(4)")
+  await click(tab, "[aria-label=Hint]")
+  await solve(tab)
+  assert.deepEqual(await tab.texts(".front button"), ["Wednesday again", "On to Thursday"])
+  found.push(...(await misfits(tab, "a solved day")))
+
+  await click(tab, ".run")
+  await click(tab, ".end-run")
+  await click(tab, ".confirm-buttons .primary")
+  await tab.waitFor(".sign .closed", "CLOSED")
+  found.push(...(await misfits(tab, "closing time")))
+
+  await click(tab, ".day:last-child")
+  await tab.run(`document.querySelector(".news").replaceChildren(
+    Object.assign(document.createElement("strong"), { textContent: "${longestRing}" }), " ${longestLesson}")`)
+  found.push(...(await misfits(tab, "the longest news")))
+  assert.deepEqual(found, [])
+  await tab.close()
+})
