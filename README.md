@@ -93,6 +93,8 @@ This must always hold:
 
 A notice says when a score, a setting or a run can't be saved. Every notice is drawn near the top of the page, clear of the tools, the trap's arrow and the buttons, and the page scrolls there when one comes. If there are too many for that space, they scroll within it.
 
+With the browser's text at up to 24 pixels, the whole wheel and the button show together at 360 × 640, 390 × 750 and 640 × 360. The sentence above the button grows with the text. In a small window the title and the buttons don't, and the machine shrinks to make room for a long sentence.
+
 With the browser's forced colors, words and figures take the theme's colors, except on the coins, the dial and the signs, which keep their own. The chosen day and a setting that's on have the theme's two colors swapped. On the till roll, a ring is told by its shape, and a coin is hollow until it's marked gold or red.
 
 ## The rules, and what's proved
@@ -184,6 +186,7 @@ Those moves are made in vault.stet, and the compiler checks that no other file c
 - The controls and the saving. Page tests play whole days, interrupt gestures, use the other controls while a handful gathers or falls, overlap the keys and the mouse, and play in two tabs at once.
 - That no part is cut off or covered, in 60 window sizes, at the start of a day, after a drop and at the end, and in a run at a solved purse and at closing time.
 - That no notice covers the arrow or a button, in 31 window sizes, and that a finger can play past one with storage full or refused (test/sight.mjs).
+- That the wheel, the sentence and the buttons show together with text of 16 to 24 pixels, on six screens in six window sizes (test/sight.mjs).
 - That words and figures have a contrast of at least 4.5 to 1 with forced colors, on nine screens, and that the chosen day, the settings and the till roll's marks stand out. test/contrast.mjs measures pictures of Chromium's emulated light and dark themes, and not Windows' own.
 - Which tones are played and when, with a fake speaker. The first touch on a touch screen has no ticks, since the browser allows no sound until it ends.
 - What the page draws, including that it shows the proved rings, marks and odds, and that the coin at the arrow is the one that's caught. The zigzags are read back through a round of Saturday, and with up to ten crossing at once.

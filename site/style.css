@@ -6,6 +6,8 @@
   --font-sans: "Iowan Old Style", "Palatino Linotype", Palatino, Georgia, "Liberation Serif", serif;
   --font-heading: var(--font-sans);
   --font-size: 1.0625rem;
+  /* This is 1rem, except that a small window holds it to 16px. It sizes what would crowd the game out. */
+  --unit: min(1rem, max(16px, min(4.4svh, 2.5vw)));
   --wall: #12302e;
   --brass: #d9a441;
   --gold: #ffd772;
@@ -30,8 +32,8 @@ body {
 /* Stet's own notices and the toasts keep to a band below the tools, which ends above the trap's arrow
    and the buttons in each of app.css's layouts. It scrolls with the page, so they can't slide under it. */
 #notices, .toasts {
-  --band-top: 3.25rem;
-  --band-height: max(128px, min(24svh, 70vw));
+  --band-top: calc(3.25 * var(--unit));
+  --band-height: max(128px, min(23svh, 70vw));
   --first-share: min(0.45 * var(--band-height), 4em);
   width: min(100% - 16px, 22em);
   max-width: none;
@@ -69,6 +71,6 @@ body {
   animation: none;
 }
 
-@media (orientation: landscape) and (min-width: 30rem) and (max-height: 32rem) {
+@media (orientation: landscape) and (min-width: 480px) and (max-height: 32rem) {
   #notices, .toasts { --band-height: calc(53svh - var(--band-top)) }
 }

@@ -172,6 +172,8 @@ test("the wheel, the sentence and the buttons show together on every screen, wit
   await tab.run(`document.querySelector(".news").replaceChildren(
     Object.assign(document.createElement("strong"), { textContent: "${longestRing}" }), " ${longestLesson}")`)
   found.push(...(await misfits(tab, "the longest news")))
+  await tab.run(`document.querySelector(".news").style.letterSpacing = "0.08em"`)
+  found.push(...(await misfits(tab, "the longest news in a wider typeface")))
   assert.deepEqual(found, [])
   await tab.close()
 })

@@ -63,15 +63,17 @@ view Page() {
     on.keydown={if event.key == " " { controls.hold_key(event) } else { tools.press_key(event) }}
     on.keyup={controls.let_go_of_key(event)}
   >
-    <header>
-      <h1>"The Coin That " <em>"Rings False"</em></h1>
-    </header>
-    <div class="stage"><Machine/></div>
-    <div class="front">
-      <News/>
-      if shop.is_over { <NextSteps/> } else { <TrapButton/> }
+    <div class="first-screen">
+      <header>
+        <h1>"The Coin That " <em>"Rings False"</em></h1>
+      </header>
+      <div class="stage"><Machine/></div>
+      <div class="front">
+        <News/>
+        if shop.is_over { <NextSteps/> } else { <TrapButton/> }
+      </div>
+      <Tools class="tools"/>
     </div>
-    <Tools class="tools"/>
     if shop.is_closed and shop.run is some(run) {
       <Accounts run={run} class="till"/>
     } else {

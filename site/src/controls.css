@@ -2,14 +2,14 @@ button {
   display: flex;
   align-items: center;
   justify-content: center;
-  gap: 0.75rem;
+  gap: 0.6em;
   width: min(100%, 24rem);
-  height: 3.5rem;
+  height: calc(3.5 * var(--unit));
   border-radius: 2rem;
   color: var(--ink);
   background: linear-gradient(#ffe29a, var(--brass));
   box-shadow: 0 6px 0 #7d5315, 0 10px 14px #0009;
-  font-size: 1.25rem;
+  font-size: calc(1.25 * var(--unit));
   font-weight: 700;
   cursor: pointer;
   touch-action: none;
@@ -30,7 +30,7 @@ kbd {
   border-radius: 0.3rem;
   color: inherit;
   background: none;
-  font-size: 0.75rem;
+  font-size: 0.6em;
   pointer-events: none;
 }
 

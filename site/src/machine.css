@@ -1,6 +1,7 @@
 .machine {
   display: block;
   width: 100%;
+  max-height: 100%;
   overflow: visible;
   user-select: none;
   -webkit-user-select: none;

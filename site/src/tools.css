@@ -1,4 +1,13 @@
-button { width: 2.75rem; height: 2.75rem; border-radius: 50%; color: var(--paper); font-size: 1.35rem }
+button {
+  width: calc(2.75 * var(--unit));
+  height: calc(2.75 * var(--unit));
+  min-width: 0;
+  min-height: 0;
+  border-radius: 50%;
+  color: var(--paper);
+  font-size: calc(1.35 * var(--unit));
+}
+
 button[aria-pressed="true"] { color: var(--gold); background: #ffd77226 }
 
 @media (forced-colors: active) {

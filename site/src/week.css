@@ -24,10 +24,10 @@ nav { display: grid; align-content: start; gap: 0.125rem }
 
 .next-steps button {
   flex: 0 1 auto;
-  height: 3.5rem;
-  padding: 0 min(3.5vw, 1.5rem);
+  height: calc(3.5 * var(--unit));
+  padding: 0 min(3.5vw, 1.5 * var(--unit));
   border-radius: 2rem;
-  font-size: min(4.2vw, 1.15rem);
+  font-size: min(4.2vw, 1.15 * var(--unit));
   font-weight: 700;
   line-height: 1.1;
   white-space: normal;
