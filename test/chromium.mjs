@@ -100,6 +100,7 @@ export async function openTab({ beside, script = "" } = {}) {
     },
     resize: (width, height, deviceScaleFactor = 1) =>
       tab.send("Emulation.setDeviceMetricsOverride", { width, height, deviceScaleFactor, mobile: false }),
+    setTextSize: standard => tab.send("Page.setFontSizes", { fontSizes: { standard } }),
     close: () => send("Target.closeTarget", { targetId }),
     space: type => tab.send("Input.dispatchKeyEvent", { type, key: " ", code: "Space", windowsVirtualKeyCode: 32 }),
   }

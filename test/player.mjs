@@ -1,4 +1,6 @@
 // What a player does and sees, for the scripts.
+export const phones = [[390, 750], [360, 640], [640, 360]]
+
 export async function gather(tab, first, size) {
   await tab.waitFor(".coin.next", `${first}`)
   await tab.space("keyDown")
@@ -25,6 +27,8 @@ export async function solve(tab) {
 
 export const boxesOf = (tab, selector) =>
   tab.run(`[...document.querySelectorAll("${selector}")].map(it => it.getBoundingClientRect().toJSON())`)
+
+export const overlap = (a, b) => a.left < b.right && b.left < a.right && a.top < b.bottom && b.top < a.bottom
 
 // Touches the screen where the element's middle is, whatever is on top there, and never scrolls.
 export async function touch(tab, selector, whileHeld = () => {}) {

@@ -96,7 +96,7 @@ fn save(latest: Run, text: Str) {
     return
   }
 
-  // After a reload, the older copy would give drops back or revive a finished run.
+  // After a reload, the last copy would give drops back or revive a finished run.
   remove_last_seen()
   if @is_at_risk and not has_warned { warn(unsaved_notice) }
 }
