@@ -47,6 +47,7 @@ So while a round is under way, choosing a day or the run asks first. Reloading, 
 - If you stay, you have the same round, and a hint that you had still counts. Coins that you were gathering are put back at no cost.
 - If you leave, the round is lost, since it's never saved. Unless a run is unfinished, the next visit deals new coins, for the first day that has no score. But a browser may keep a page that you've left in memory, as Chromium does, and then its Back button resumes the round as it was.
 - **Some browsers, chiefly on phones, may not ask.** There a reload or a closed tab loses the round without a word. Chrome and Edge need version 119 or later.
+- **A tab that the browser discards, or that crashes,** loses an ordinary round without asking.
 
 ### Runs
 
@@ -71,7 +72,8 @@ The browser keeps one run, and saves it as each handful is let go. While it's un
 - **If the browser can't keep the run,** it plays on in that tab alone, the page says so, and leaving asks first, even from another day. The last copy that was saved is removed, since going back to it would return drops. So a player who leaves loses the run, and other tabs lose it at once. Each later move tries to save it again, but never over a run that another tab has begun. A browser that refuses even the removal may later bring that older copy back.
 - A kept run that can't be read is discarded with a notice, and the best scores survive. A tab whose run has gone from the browser says so, and opens an ordinary day.
 - **Nothing stops a player who reads or edits the browser's storage,** which holds the fakes and the drops.
-- A browser has no lock on its storage, and writes it to disk a little later. So it may lose a move if two tabs make one within a few milliseconds, or the latest moves if it's killed.
+- **A browser that's killed can lose about the last minute of a run,** and so give those drops back.
+- A browser has no lock on its storage, so it may lose a move if two tabs make one within a few milliseconds.
 
 ### Tabs that run an older page
 
@@ -165,7 +167,7 @@ Those moves are made in vault.stet, and the compiler checks that no other file c
 - They can't say when the first game is dealt, so `first_game` checks at run time that the page is still loading.
 - In the code, a move is a method of `Game`, `Round` or `Run`, including one that's added later. A plain function in their own files could go round those claims, but none does.
 - **Rule 3 still rests on reading vault.stet,** which has about 110 lines. No claim would stop that file from assigning another game to its var, lending the var out, or dealing twice for one yes. It does none of these, and a test checks that no control brings back a purse that was given up.
-- **Rule 4's claims are about one run, and not about which copy of it a page has.** That each move is saved, that a page takes the newest copy, and that a new run never replaces an unfinished one, rest on tests and on reading vault.stet and keeper.stet. The compiler checks that only vault.stet begins a run or hands one to keeper.stet.
+- **Rule 4's claims are about one run, and not about which copy of it a page has.** That each move is saved, that a page takes the newest copy, and that a new run never replaces an unfinished one, rest on tests and on reading vault.stet and keeper.stet. The compiler checks that only vault.stet begins a run or hands one to keeper.stet, which carries an older page's run over by itself.
 
 ## What's only tested
 
