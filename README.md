@@ -211,6 +211,7 @@ The page uses Stet's look, icons, dialog, tooltips and shortcuts, data_table for
 - **data_table,** for the till roll, since that's a drawing of the drops, with nothing to sort or filter.
 - **tabs,** since their arrow keys select at once, and choosing a day gives up the round.
 - **toasts,** for results, since a result has to stay beside the button until the next drop.
+- **Notices,** since a notice in the page's flow would move the button, so style.css places Stet's own instead.
 - **shortcuts,** for Space alone, since it doesn't hear a key being let go.
 - **router.ask_before_leaving,** since a falling handful has to land before the page knows whether to ask.
 - **storage.slot,** for the run, since keeper.stet has to remove a copy that's unreadable or out of date.
