@@ -189,7 +189,7 @@ Those moves are made in vault.stet, and the compiler checks that no other file c
 - That no part is cut off or covered, in 60 window sizes, at the start of a day, after a drop and at the end, and in a run at a solved purse and at closing time.
 - That no notice covers the arrow or a button, in 31 window sizes, and that a finger can play past one with storage full or refused (test/notices.mjs).
 - That the wheel, the sentence and the buttons show together with text of 16 to 24 pixels, on six screens in six window sizes (test/large-text.mjs).
-- That words and figures have a contrast of at least 4.5 to 1 with forced colors, on nine screens, and that the chosen day, the settings and the till roll's marks stand out. test/contrast.mjs measures pictures of Chromium's emulated light and dark themes, and not Windows' own.
+- That words and figures have a contrast of at least 4.5 to 1 with forced colors, on ten screens, and that the chosen day, the settings and the till roll's marks stand out. test/contrast.mjs measures pictures of Chromium's emulated light and dark themes, and not Windows' own.
 - Which tones are played and when, with a fake speaker. The first touch on a touch screen has no ticks, since the browser allows no sound until it ends.
 - What the page draws, including that it shows the proved rings, marks and odds, and that the coin at the arrow is the one that's caught. The zigzags are read back through a round of Saturday, and with up to ten crossing at once.
 

@@ -60,12 +60,17 @@ for (const theme of ["light", "dark"]) {
     await letGo(tab)
     for (let drop = 0; drop < 5; drop++) await cut(tab, 1, 1)
     await tab.wait(2000)
+    await read("running out")
+
+    // Taking a picture at double size can jog the pointer, which would close the tooltip.
+    await tab.resize(1280, 1000)
     await pointAt(tab, "[aria-label=Mute]")
     await tab.waitFor(":popover-open [role=tooltip] kbd", "M")
-    await read("running out")
+    await read("a tooltip", ".floating-panel, .tools")
     await solve(tab)
     await pointAt(tab, ".next-steps .primary")
     await tab.waitFor(":popover-open [role=tooltip]", undefined)
+    await tab.resize(1280, 1000, 2)
     await read("a solved purse")
     await click(tab, ".end-run")
     await read("a question", "dialog[open]")
