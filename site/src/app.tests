@@ -1,6 +1,6 @@
 import test_tabs { css, open_tab, wait }
 import ./player {
-  center_of_coin, cut, halve_monday, is_near, marked, numbers_in, open_shop, wait_for_coin,
+  center_of_coin, cut, halve, is_near, marked, numbers_in, open_shop, wait_for_coin,
 }
 
 with test_tabs
@@ -54,7 +54,7 @@ test "a false ring's ripple is drawn with teeth" {
 test "a good coin gets a tick, a fake a cross and a crack, and a suspect neither" {
   tab = open_shop()
   expect tab.count(css(".seal, .crack")) == 0
-  fake = halve_monday(tab)
+  fake = halve(tab)
   expect tab.texts(css(".coin:has(.crack)")) == ["{fake}"]
   expect tab.count(css(".coin.good .seal path")) == 7
 

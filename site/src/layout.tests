@@ -1,8 +1,7 @@
 import test_tabs { BrowserTab, becomes_true, css, wait }
 import ./helpers { run_at, run_with_fakes, take_par, whole_purse }
 import ./player {
-  accounts, choose_day, cut, end_run, halve_monday, marked, nailed, on_track, open_kept_run,
-  open_shop,
+  accounts, choose_day, cut, end_run, halve, marked, nailed, on_track, open_kept_run, open_shop,
 }
 
 with test_tabs
@@ -21,7 +20,7 @@ test "the machine and its button are in view together, with nothing to scroll si
 test "a phone on its side shows all of the button that goes on to the next day" {
   set_time_limit(120s)
   tab = open_shop()
-  _ = halve_monday(tab)
+  _ = halve(tab)
   tab.resize(568, 320)
   button = tab.bounding_box("On to Tuesday")
   expect button.x + button.width <= 568.0

@@ -1,6 +1,6 @@
 import test_tabs { BrowserTab, css, wait }
 import ./player {
-  choose_day, cut, gather, halve_monday, let_go_of_winning_handful, marked, open_shop,
+  choose_day, cut, day_dealt, gather, halve, let_go_of_winning_handful, marked, open_shop,
   solve_by_hints, till_roll, times_asked,
 }
 
@@ -10,8 +10,6 @@ with test_tabs
 // for staying. test/leaving.mjs gives the answer to a real Chromium.
 fn reload_and_stay(tab: BrowserTab) { tab.fire_event(css("#shop"), "beforeunload") }
 
-fn day_shown(tab: BrowserTab) -> List<Text> { tab.texts(css(".day[aria-current=true] strong")) }
-
 test "a player who stays has the same drop, marks and fakes" {
   set_time_limit(120s)
   tab = open_shop()
@@ -20,7 +18,7 @@ test "a player who stays has the same drop, marks and fakes" {
   (roll, cleared) = (till_roll(tab), marked(tab, "good"))
   reload_and_stay(tab)
   wait(2s)
-  expect day_shown(tab) == ["Thursday"] and roll.size == 1 and till_roll(tab) == roll
+  expect day_dealt(tab) == "Thursday" and roll.size == 1 and till_roll(tab) == roll
   expect marked(tab, "good") == cleared and marked(tab, "fake").is_empty()
   expect solve_by_hints(tab).any(coin => coin <= 3) == rang_false
 }
@@ -31,7 +29,7 @@ test "a hint still shows after staying, and still costs the record" {
   tab.press("h")
   reload_and_stay(tab)
   expect marked(tab, "hinted") == [1, 2, 3, 4]
-  _ = halve_monday(tab)
+  _ = halve(tab)
   expect tab.has_text(css(".news"), "You had a hint") and tab.count(css(".best")) == 0
 }
 
@@ -42,7 +40,7 @@ test "leaving a round asks first, and the next visit starts afresh" {
   _ = cut(tab, 1, 3)
   if reloads { tab.reload() } else { tab.visit("/?again") }
   expect times_asked(tab) == 1
-  expect day_shown(tab) == ["Monday"] and marked(tab, "unknown").size == 8
+  expect day_dealt(tab) == "Monday" and marked(tab, "unknown").size == 8
   expect tab.texts(css(".tally .figure")) == ["0/1", "0"] and tab.count(css(".best")) == 0
 }
 
@@ -74,7 +72,7 @@ test "nothing is asked once the winning handful is let go, and its score is kept
   let_go_of_winning_handful(tab)
   wait(delay)
   tab.reload()
-  expect times_asked(tab) == 0 and day_shown(tab) == ["Tuesday"]
+  expect times_asked(tab) == 0 and day_dealt(tab) == "Tuesday"
   expect tab.texts(css(".day:has(.best)")) == ["Monday 1 fake in 8 · par 3 best 3"]
 }
 

@@ -2,8 +2,8 @@ import clock { FakeRandom }
 import test_tabs { BrowserTab, css, wait }
 import ./helpers { wednesday_run }
 import ./player {
-  center_of_coin, choose_day, choose_run, cut, day_dealt, gather, let_go, marked, nailed, on_track,
-  open_kept_run, open_second_tab, open_shop, standing, till_roll, turn_wheel_to,
+  center_of_coin, choose_day, choose_run, cut, day_dealt, figure, figures, gather, let_go, marked,
+  nailed, on_track, open_kept_run, open_page, open_shop, standing, till_roll, turn_wheel_to,
 }
 
 // With this seed, the first Wednesday's fakes are coins 3 and 8.
@@ -22,9 +22,6 @@ fn with_coin_3_nailed() -> BrowserTab {
   tab
 }
 
-// The coins cleared, the fakes exposed, the possible answers and the pace.
-fn totals(tab: BrowserTab) -> List<Text> { tab.texts(css(".receipt dd")) }
-
 fn distance_between(tab: BrowserTab, one: Int, other: Int) -> F64 {
   (from, to) = (center_of_coin(tab, one), center_of_coin(tab, other))
   (from.x - to.x).hypot(from.y - to.y)
@@ -41,7 +38,8 @@ test "a fake that's dropped alone is nailed as it lands, and its place stays emp
 
   // Positions are drawn to a tenth of a unit.
   expect (distance_between(tab, 2, 4) - places_apart).abs() < 0.3
-  expect tab.texts(css(".tally .figure")) == ["1/2", "1"] and totals(tab)[1..3] == ["1 of 2", "9"]
+  expect tab.texts(css(".tally .figure")) == ["1/2", "1"]
+  expect figure(tab, "Fakes exposed") == "1 of 2" and figure(tab, "Possible answers") == "9"
   expect tab.name_of(css(".machine"))
     == "9 coins roll round a track, over a trap, with coin 3 nailed to the counter"
 }
@@ -65,7 +63,12 @@ test "a press over the empty place alone drops nothing, and leaves the pace as i
   tab.key_up("space")
   always(() => tab.count(css(".tipped, .ripple.fresh")) == 0, () => wait(2s))
   expect till_roll(tab) == ["A false ring from coin 3."]
-  expect totals(tab) == ["0 of 8", "1 of 2", "9", "2.0"]
+  expect figures(tab) == [
+    "Coins cleared: 0 of 8",
+    "Fakes exposed: 1 of 2",
+    "Possible answers: 9",
+    "Coins a second: 2.0",
+  ]
 }
 
 test "a press that begins at the empty place catches only the coins after it" {
@@ -75,7 +78,8 @@ test "a press that begins at the empty place catches only the coins after it" {
   turn_wheel_to(tab, 6.1)
   expect tab.texts(css("#trap, .reading")) == ["33% false", "Let go to drop 3 coins"]
   expect not let_go(tab)
-  expect till_roll(tab)[1] == "A true ring from coins 4–6." and totals(tab)[2] == "6"
+  expect till_roll(tab)[1] == "A true ring from coins 4–6."
+  expect figure(tab, "Possible answers") == "6"
 }
 
 test "a press that ends at the empty place catches only the coins before it" {
@@ -85,7 +89,8 @@ test "a press that ends at the empty place catches only the coins before it" {
   turn_wheel_to(tab, 3.5)
   expect tab.texts(css("#trap, .reading")) == ["22% false", "Let go to drop 2 coins"]
   expect not let_go(tab)
-  expect till_roll(tab)[1] == "A true ring from coins 1 and 2." and totals(tab)[2] == "7"
+  expect till_roll(tab)[1] == "A true ring from coins 1 and 2."
+  expect figure(tab, "Possible answers") == "7"
 }
 
 test "a handful reaches across the empty place, which the till roll leaves out" {
@@ -164,7 +169,7 @@ test "a run's nailed coin is left behind for another day, and is there on coming
 
 test "a fake that another tab exposes is taken out of this tab's pan, at no cost" {
   tab = open_kept_run(wednesday_run())
-  other = open_second_tab()
+  other = open_page()
   gather(tab, 2, 3)
   expect cut(other, 3, 1)
   tab.key_up("space")

@@ -5,8 +5,8 @@ import ./handful { Handful }
 import ./helpers { take_par, wednesday_run, whole_purse }
 import ./keeper { storage_key }
 import ./player {
-  choose_day, choose_run, cut, end_run, marked, nailed, open_run, open_shop, standing, till_roll,
-  times_asked,
+  choose_day, choose_run, cut, end_run, figure, marked, nailed, open_page, open_run, open_shop,
+  standing, till_roll, times_asked,
 }
 import ./run { Run }
 
@@ -20,12 +20,10 @@ fn save_in_older_tab(tab: BrowserTab, text: Str?, is_heard: Bool = true) {
 
 // Opens this page for the first time, in a browser where an earlier one has saved `text`.
 fn open_after_older_page(text: Str) -> BrowserTab {
-  tab = open_blank_tab()
-  tab.store(:local, "preferences", `{"is_muted": true}`)
-  save_in_older_tab(tab, text)
-  tab.visit("/")
-  tab.set_frame_rate(12)
-  tab
+  older = open_blank_tab()
+  older.store(:local, "preferences", `{"is_muted": true}`)
+  save_in_older_tab(older, text)
+  open_page()
 }
 
 // Wednesday's run as the page from before the nails saves it. Each handful is its first coin's
@@ -49,12 +47,10 @@ fn before_the_nails(handfuls: [(Int, Int)]) -> Text {
     .replace("LEFT", "{11 - handfuls.size}")
 }
 
-fn possible_answers(tab: BrowserTab) -> Text { tab.texts(css(".receipt dd"))[2] }
-
 fn expect_five_coins_cleared(tab: BrowserTab) {
   expect till_roll(tab) == ["A false ring from coin 3.", "A true ring from coins 1, 2 and 4–6."]
   expect standing(tab) == "Week 1 · Score 2 · 9 drops left" and nailed(tab) == [3]
-  expect marked(tab, "good") == [1, 2, 4, 5, 6] and possible_answers(tab) == "4"
+  expect marked(tab, "good") == [1, 2, 4, 5, 6] and figure(tab, "Possible answers") == "4"
 }
 
 test "a drop in a tab from before the nails changes no ring, and costs nothing" {
@@ -83,7 +79,7 @@ test "a run from before the nails carries over, and once it's ended an older tab
   tab = open_after_older_page(before_the_nails([(3, 1), (2, 3)]))
   expect till_roll(tab) == ["A false ring from coin 3.", "A false ring from coins 2–4."]
   expect standing(tab) == "Week 1 · Score 2 · 9 drops left"
-  expect nailed(tab) == [3] and possible_answers(tab) == "9"
+  expect nailed(tab) == [3] and figure(tab, "Possible answers") == "9"
   end_run(tab)
   save_in_older_tab(tab, before_the_nails([(3, 1), (2, 3), (10, 1)]))
   tab.reload()

@@ -5,10 +5,17 @@ import ./geometry { Point }
 import ./keeper { storage_key }
 import ./run { Run }
 
-// The game plays the same muted and with fewer frames, and is much quicker to test.
-pub fn open_shop() -> BrowserTab {
+// The game plays the same with fewer frames, and is much quicker to test. Every tab has the same
+// browser, and so the same scores, settings and run.
+pub fn open_page() -> BrowserTab {
   tab = open_tab("/")
   tab.set_frame_rate(12)
+  tab
+}
+
+// A test's first tab is also muted, unless it has a fake speaker.
+pub fn open_shop() -> BrowserTab {
+  tab = open_page()
   tab.press("m")
   tab
 }
@@ -92,25 +99,29 @@ pub fn let_go(tab: BrowserTab) -> Bool {
   rang_false
 }
 
-// Corners Monday's fake in three drops, and returns its number.
-pub fn halve_monday(tab: BrowserTab, then_wait: Duration = 2s) -> Int {
-  var first = 1
-  for size in [4, 2, 1] {
+// Halves a purse that has one fake, until the first of its last two suspects is in the pan.
+fn gather_last_suspect(tab: BrowserTab, coin_count: Int) -> Int {
+  var first = 1, size = coin_count / 2
+  while size > 1 {
     if not cut(tab, first, size) { first += size }
+    size /= 2
   }
 
-  wait(then_wait)
+  gather(tab, first, 1)
   first
+}
+
+// Solves Monday's 8 coins or Tuesday's 16 at par, and returns the fake's number.
+pub fn halve(tab: BrowserTab, coin_count: Int = 8, then_wait: Duration = 2s) -> Int {
+  suspect = gather_last_suspect(tab, coin_count)
+  fake = if let_go(tab) { suspect } else { suspect + 1 }
+  wait(then_wait)
+  fake
 }
 
 // Halves Monday, and returns while the third handful is still falling.
 pub fn let_go_of_winning_handful(tab: BrowserTab) {
-  var first = 1
-  for size in [4, 2] {
-    if not cut(tab, first, size) { first += size }
-  }
-
-  gather(tab, first, 1)
+  _ = gather_last_suspect(tab, 8)
   tab.key_up("space")
 }
 
@@ -158,8 +169,23 @@ pub fn standing(tab: BrowserTab) -> Text {
     .join("")
 }
 
+// The day that heads the till roll. The list has to mark it too, except in a run.
 pub fn day_dealt(tab: BrowserTab) -> Text {
-  tab.texts(css(".receipt h2")).join("").replace("’s drops", "")
+  day = tab.texts(css(".receipt h2")).join("").replace("’s drops", "")
+  chosen = tab.texts(css(".day[aria-current=true] strong"))
+  expect if standing(tab) == "" { chosen == [day] } else { chosen.is_empty() }
+  day
+}
+
+// The lines at the foot of the till roll or the closing accounts, as in "Fakes exposed: 1 of 2".
+pub fn figures(tab: BrowserTab) -> List<Text> {
+  tab.texts(css(".receipt :is(dt, dd)")).chunks(2).map(line => line.join(": "))
+}
+
+pub fn figure(tab: BrowserTab, label: Str) -> Text {
+  [found] = figures(tab).filter_map(line => copy line.strip_prefix("{label}: "))
+    else panic("there isn't just one line for {label}")
+  found
 }
 
 // Spends drops on Monday's whole purse, which tells nothing.
@@ -169,15 +195,6 @@ pub fn waste(tab: BrowserTab, drops: Int) {
     glance_until(tab, "#trap", "Let go to drop 8 coins")
     expect let_go(tab)
   }
-}
-
-pub fn halve_tuesday(tab: BrowserTab) {
-  var first = 1
-  for size in [8, 4, 2, 1] {
-    if not cut(tab, first, size) { first += size }
-  }
-
-  wait(2s)
 }
 
 pub fn times_asked(tab: BrowserTab) -> Int {
@@ -196,11 +213,5 @@ pub fn open_kept_run(run: Run) -> BrowserTab {
   tab = open_shop()
   tab.store(:local, storage_key, json.encode(run))
   tab.reload()
-  tab
-}
-
-pub fn open_second_tab() -> BrowserTab {
-  tab = open_tab("/")
-  tab.set_frame_rate(12)
   tab
 }

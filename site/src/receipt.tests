@@ -1,5 +1,5 @@
 import test_tabs { css, role }
-import ./player { cut, halve_monday, numbers_in, open_shop }
+import ./player { cut, figures, halve, numbers_in, open_shop }
 
 with test_tabs
 
@@ -7,7 +7,12 @@ test "the receipt starts empty, and the page states the number of fakes" {
   tab = open_shop()
   expect tab.has_text(css(".news"), "One of these 8 coins is a fake.")
   expect tab.is_visible("None yet. Each handful is noted here.")
-  expect tab.texts(css(".receipt dd")) == ["0 of 7", "0 of 1", "8", "1.2"]
+  expect figures(tab) == [
+    "Coins cleared: 0 of 7",
+    "Fakes exposed: 0 of 1",
+    "Possible answers: 8",
+    "Coins a second: 1.2",
+  ]
   expect tab.texts(css(".tally .figure")) == ["0/1", "0"]
 }
 
@@ -29,14 +34,19 @@ test "a drop is reported, counted, and drawn across its own coins" {
   }
 
   suspects = if rang_false { size } else { 8 - size }
-  expect tab.texts(css(".receipt dd")) == ["{8 - suspects} of 7", "0 of 1", "{suspects}", "1.3"]
+  expect figures(tab) == [
+    "Coins cleared: {8 - suspects} of 7",
+    "Fakes exposed: 0 of 1",
+    "Possible answers: {suspects}",
+    "Coins a second: 1.3",
+  ]
   expect tab.count(css(".heading .unknown")) == suspects
   expect tab.texts(css(".tally .figure")) == ["0/1", "1"]
 }
 
 test "each mark heads its own coin's column, and each line keeps its own ring" {
   tab = open_shop()
-  fake = halve_monday(tab)
+  fake = halve(tab)
   expect tab.count(css(".heading .good")) == 7
   middle = [30.0 * F64(fake) - 15.0]
   expect numbers_in(tab.attribute(css(".heading .fake"), "cx") else "") == middle

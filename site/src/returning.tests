@@ -3,7 +3,7 @@ import test_tabs { css }
 import ./helpers { run_at, take_par, whole_purse }
 import ./keeper { storage_key }
 import ./player {
-  accounts, choose_day, cut, day_dealt, end_run, gather, halve_monday, marked, open_kept_run,
+  accounts, choose_day, cut, day_dealt, end_run, figure, gather, halve, marked, open_kept_run,
   open_run, open_shop, standing, till_roll, times_asked,
 }
 import ./run { Run }
@@ -20,7 +20,7 @@ test "a reload keeps the fakes, the rings and the pace, and lands a falling hand
   roll = till_roll(tab)
   expect roll.size == 2 and roll[0] == first_line and roll[1].ends_with("from coins 5 and 6.")
   expect standing(tab) == "Week 1 · Score 0 · 6 drops left"
-  expect tab.texts(css(".receipt dd"))[3] == "1.5"
+  expect figure(tab, "Coins a second") == "1.5"
 
   cleared = marked(tab, "good")
   gather(tab, 2, 2)
@@ -36,7 +36,7 @@ test "a reload keeps the fakes, the rings and the pace, and lands a falling hand
 
 test "reloads neither go on from a solved purse, nor pay the next one twice" {
   tab = open_run()
-  fake = halve_monday(tab)
+  fake = halve(tab)
   for _ in 0..2 {
     tab.reload()
     expect day_dealt(tab) == "Monday" and marked(tab, "fake") == [fake]

@@ -1,6 +1,6 @@
 import test_tabs { css, wait }
 import ./player {
-  accounts, choose_day, choose_run, cut, day_dealt, end_run, gather, halve_monday, halve_tuesday,
+  accounts, choose_day, choose_run, cut, day_dealt, end_run, figure, figures, gather, halve,
   let_go_of_winning_handful, marked, open_run, open_shop, standing, till_roll, times_asked, waste,
 }
 
@@ -12,7 +12,7 @@ test "each purse pays in, and unused drops carry over, until the accounts are cl
   expect day_dealt(tab) == "Monday" and marked(tab, "unknown").size == 8
   expect standing(tab) == "Week 1 · Score 0 · 8 drops left"
   expect tab.texts(css("[aria-current=true]")) == ["Your run Week 1 · Monday"]
-  fake = halve_monday(tab)
+  fake = halve(tab)
   expect standing(tab) == "Week 1 · Score 1 · 5 drops left"
   expect tab.texts(css(".news"))
     == ["The fake was coin {fake}. You took 3 drops, and have 5 left. Tuesday pays 4."]
@@ -21,8 +21,13 @@ test "each purse pays in, and unused drops carry over, until the accounts are cl
 
   tab.press("space")
   expect day_dealt(tab) == "Tuesday" and standing(tab) == "Week 1 · Score 1 · 9 drops left"
-  expect tab.texts(css(".receipt dd")) == ["0 of 15", "0 of 1", "16", "1.9"]
-  halve_tuesday(tab)
+  expect figures(tab) == [
+    "Coins cleared: 0 of 15",
+    "Fakes exposed: 0 of 1",
+    "Possible answers: 16",
+    "Coins a second: 1.9",
+  ]
+  _ = halve(tab, coin_count: 16)
   tab.click("On to Wednesday")
   expect day_dealt(tab) == "Wednesday" and standing(tab) == "Week 1 · Score 2 · 11 drops left"
   expect tab.name_of(css(".machine")).ends_with("Week 1 · Score 2 · 11 drops left")
@@ -30,7 +35,7 @@ test "each purse pays in, and unused drops carry over, until the accounts are cl
 
   end_run(tab)
   expect accounts(tab) == ["1 Monday 3 3", "1 Tuesday 4 4", "1 Wednesday 6 0"]
-  expect tab.texts(css(".receipt dd")) == ["5", "11", "2", "2"]
+  expect figures(tab) == ["Drops to start: 5", "Drops left: 11", "Purses solved: 2", "Best run: 2"]
   expect tab.texts(css(".news"))
     == ["You’ve shut up shop. You solved 2 purses, and your best is 2."]
   tab.click("Start a new run")
@@ -38,7 +43,7 @@ test "each purse pays in, and unused drops carry over, until the accounts are cl
   end_run(tab)
   expect tab.texts(css(".news"))
     == ["You’ve shut up shop. You solved 0 purses, and your best is 2."]
-  expect tab.texts(css(".receipt dd")) == ["5", "8", "0", "2"]
+  expect figures(tab) == ["Drops to start: 5", "Drops left: 8", "Purses solved: 0", "Best run: 2"]
 }
 
 test "three drops look like danger, and a purse that's solved with the last one counts" {
@@ -48,7 +53,7 @@ test "three drops look like danger, and a purse that's solved with the last one 
   expect tab.count(css(".running-out")) == 0
   waste(tab, 1)
   expect tab.texts(css(".running-out text")) == ["3", "drops left"]
-  _ = halve_monday(tab)
+  _ = halve(tab)
   expect standing(tab) == "Week 1 · Score 1 · 0 drops left"
   tab.click("On to Tuesday")
   expect day_dealt(tab) == "Tuesday" and standing(tab) == "Week 1 · Score 1 · 4 drops left"
@@ -120,7 +125,7 @@ test "choosing the run that's being played deals nothing, and half speed is allo
   choose_run(tab)
   expect (till_roll(tab), marked(tab, "next"), standing(tab)) == before
   tab.press("s")
-  expect tab.texts(css(".receipt dd"))[3] == "0.7"
+  expect figure(tab, "Coins a second") == "0.7"
 }
 
 test "the shop closes when the last drop leaves the purse unsolved, and the trap stays shut" {

@@ -1,6 +1,8 @@
-import test_tabs { BrowserTab, open_tab, wait }
+import test_tabs { wait }
 import ./helpers { handful_from, wednesday_run }
-import ./player { choose_run, end_run, gather, halve_monday, let_go, open_kept_run, turn_wheel_to }
+import ./player {
+  choose_run, end_run, gather, halve, let_go, open_kept_run, open_page, turn_wheel_to,
+}
 
 // It fails the test if it's given a tone that the player wouldn't hear at once.
 data FakeSpeaker { is_prepared: Bool = false, is_held_back: Bool = false }
@@ -23,12 +25,6 @@ FakeSpeaker is Speaker {
 
 with test_tabs, Speaker = FakeSpeaker {}
 
-fn open_with_sound() -> BrowserTab {
-  tab = open_tab("/")
-  tab.set_frame_rate(12)
-  tab
-}
-
 fn tones_during(steps: fn()) -> List<Tone> {
   earlier = Speaker.play.calls.size
   steps()
@@ -36,7 +32,7 @@ fn tones_during(steps: fn()) -> List<Tone> {
 }
 
 test "each coin that's caught ticks once, a little higher than the last" {
-  tab = open_with_sound()
+  tab = open_page()
   ticks = tones_during(() => gather(tab, 1, 3))
   expect ticks.map(tone => tone.frequency) == [665.0, 710.0, 755.0]
 }
@@ -59,7 +55,7 @@ test "an empty place makes no tick, and doesn't raise the next one" {
 }
 
 test "a handful chimes if its ripple is clean, and buzzes if it's jagged" {
-  tab = open_with_sound()
+  tab = open_page()
   for first in [1, 5] {
     gather(tab, first, 4)
     var rang_false = false
@@ -69,23 +65,23 @@ test "a handful chimes if its ripple is clean, and buzzes if it's jagged" {
 }
 
 test "a finished day is greeted once, with a note for each star and one more" {
-  tab = open_with_sound()
-  _ = halve_monday(tab, then_wait: 0s)
+  tab = open_page()
+  _ = halve(tab, then_wait: 0s)
 
   // Each note has an overtone.
   expect tones_during(() => wait(5s)).size == 2 * 4
 }
 
 test "muting silences a game that has been heard" {
-  tab = open_with_sound()
+  tab = open_page()
   gather(tab, 1, 8)
   tab.press("m")
   expect tones_during(() => _ = let_go(tab)).is_empty()
-  expect tones_during(() => _ = halve_monday(tab)).is_empty()
+  expect tones_during(() => _ = halve(tab)).is_empty()
 }
 
 test "unmuting in the middle of a cut gets the speaker ready for its ring" {
-  tab = open_with_sound()
+  tab = open_page()
   tab.press("m")
   gather(tab, 1, 4)
   tab.press("m")
@@ -96,7 +92,7 @@ type Stage = before_the_cut | while_gathering | while_falling
 
 test "the next ring is heard, whenever and however the sound is turned on" {
   (stage, by_key) = (each(Stage.all), each(false, true))
-  tab = open_with_sound()
+  tab = open_page()
   tab.press("m")
   for now in Stage.all {
     if now == :while_gathering { gather(tab, 1, 2) }
@@ -110,16 +106,16 @@ test "the next ring is heard, whenever and however the sound is turned on" {
 
 // A browser holds sound back until the first touch ends.
 test "a first touch saves up no ticks" with Speaker = FakeSpeaker { is_held_back: true } {
-  tab = open_with_sound()
+  tab = open_page()
   expect tones_during(() => gather(tab, 1, 6)).is_empty()
   expect not tones_during(() => _ = let_go(tab)).is_empty()
   expect tones_during(() => gather(tab, 1, 2)).size == 2
 }
 
 test "the shop closes once, to four falling notes" {
-  tab = open_with_sound()
+  tab = open_page()
   choose_run(tab)
-  _ = halve_monday(tab, then_wait: each(0s, 2s))
+  _ = halve(tab, then_wait: each(0s, 2s))
   tones = tones_during(() => {
     end_run(tab)
     wait(5s)

@@ -3,8 +3,8 @@ import test_tabs { BrowserTab, css, wait }
 import ./helpers { run_at, take_par, whole_purse }
 import ./keeper { storage_key }
 import ./player {
-  choose_day, choose_run, cut, day_dealt, end_run, gather, marked, open_kept_run, open_run,
-  open_second_tab, open_shop, standing, till_roll,
+  choose_day, choose_run, cut, day_dealt, end_run, gather, marked, open_kept_run, open_page,
+  open_run, open_shop, standing, till_roll,
 }
 import ./run { Run }
 
@@ -19,7 +19,7 @@ fn keep_unheard(tab: BrowserTab, run: Run) {
 
 test "two tabs play one run" {
   first = open_run()
-  second = open_second_tab()
+  second = open_page()
   expect standing(second) == "Week 1 · Score 0 · 8 drops left"
   _ = cut(first, 1, 4)
   _ = cut(second, 5, 2)
@@ -35,7 +35,7 @@ test "two tabs play one run" {
 }
 
 test "when two tabs let go together, one handful is dropped and the other is put back" {
-  tabs = [open_run(), open_second_tab()]
+  tabs = [open_run(), open_page()]
   for tab in tabs { tab.key_down("space") }
   wait(2s)
   for tab in tabs { expect tab.has_text(css("#trap"), "Let go to drop") }
@@ -105,7 +105,7 @@ test "another tab's run leaves an ordinary round alone" {
   choose_day(ordinary, "Thursday")
   _ = cut(ordinary, 1, 3)
   gather(ordinary, 6, 2)
-  running = open_second_tab()
+  running = open_page()
   choose_run(running)
   ordinary.key_up("space")
   _ = cut(running, 1, 4)

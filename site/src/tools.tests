@@ -1,5 +1,5 @@
 import test_tabs { css, wait }
-import ./player { choose_day, cut, gather, halve_monday, hinted_coins, marked, open_shop }
+import ./player { choose_day, cut, figure, gather, halve, hinted_coins, marked, open_shop }
 import ./words
 
 with test_tabs
@@ -29,7 +29,7 @@ test "a hint in a round that was given up doesn't cost the next one its record" 
   tab.press("h")
   choose_day(tab, "Monday")
   tab.click("Give up")
-  _ = halve_monday(tab)
+  _ = halve(tab)
   expect tab.texts(css(".best")) == ["best 3"]
 }
 
@@ -45,11 +45,11 @@ test "a hint allows for a handful that's still falling" {
 test "a purse solved with a hint sets no record, but the next one does" {
   tab = open_shop()
   tab.press("h")
-  _ = halve_monday(tab)
+  _ = halve(tab)
   expect tab.has_text(css(".news"), "You had a hint, so this sets no record.")
   expect tab.count(css(".best")) == 0 and tab.is_disabled("Hint")
   tab.click("Monday again")
-  _ = halve_monday(tab)
+  _ = halve(tab)
   expect tab.texts(css(".best")) == ["best 3"]
 }
 
@@ -73,7 +73,8 @@ test "the hints win Sunday within par, and every ring and mark fits the fakes th
   expect exposed.all(coin => fakes.has(coin)) and not cleared.any(coin => fakes.has(coin))
   expect tab.count(css(".receipt li")) == rings.size
   expect tab.texts(css(".news strong")) == [words.verdict(fakes.map(number => Size(number - 1)))]
-  expect tab.texts(css(".receipt dd"))[..3] == ["20 of 20", "4 of 4", "1"]
+  expect figure(tab, "Coins cleared") == "20 of 20" and figure(tab, "Fakes exposed") == "4 of 4"
+  expect figure(tab, "Possible answers") == "1"
   expect tab.texts(css(".next-steps button")) == ["Sunday again", "Start a run"]
   tab.click(css(".next-steps .primary"))
   expect tab.texts(css(".reading")) == ["Monday"] and tab.texts(css(".stock .figure")) == ["8"]
@@ -91,13 +92,13 @@ test "at half speed, two coins pass in the time that four would" {
   tab = open_shop()
   tab.click("Half speed")
   wait(4s)
-  expect marked(tab, "next") == [3] and tab.texts(css(".receipt dd"))[3] == "0.6"
+  expect marked(tab, "next") == [3] and figure(tab, "Coins a second") == "0.6"
 }
 
 test "half speed earns the same stars and record" {
   tab = open_shop()
   tab.click("Half speed")
-  _ = halve_monday(tab)
+  _ = halve(tab)
   expect tab.attribute("Half speed", "aria-pressed") == "true"
   expect tab.texts(css(".dial text")) == ["Par!", "3 drops"] and tab.count(css(".star.earned")) == 3
   expect tab.texts(css(".day:has(.best)")) == ["Monday 1 fake in 8 · par 3 best 3"]

@@ -3,8 +3,8 @@ import test_tabs { BrowserTab, css, wait }
 import ./helpers { run_at }
 import ./keeper { storage_key }
 import ./player {
-  choose_day, choose_run, cut, end_run, halve_monday, open_run, open_second_tab, open_shop,
-  standing, till_roll, times_asked,
+  choose_day, choose_run, cut, end_run, halve, open_page, open_run, open_shop, standing, till_roll,
+  times_asked,
 }
 
 with test_tabs
@@ -19,7 +19,7 @@ fn open_unsaved_run() -> BrowserTab {
 test "a run that can't be kept still plays, and the page says so" {
   tab = open_unsaved_run()
   expect tab.has_text(css(".toast"), "This browser can’t save your run.")
-  _ = halve_monday(tab)
+  _ = halve(tab)
   tab.click("On to Tuesday")
   choose_day(tab, "Friday")
   expect tab.texts(css(".run")) == ["Your unsaved run Week 1 · Tuesday best 1"]
@@ -45,7 +45,7 @@ test "leaving a run that can't be kept asks first, until it's over" {
 
 test "after a save fails, neither a reload nor another tab goes back to the one before" {
   tab = open_run()
-  other = open_second_tab()
+  other = open_page()
   _ = cut(tab, 1, 4)
   tab.set_storage_full(true)
   if each(false, true) { end_run(tab) } else { _ = cut(tab, 5, 2) }

@@ -1,13 +1,14 @@
-import test_tabs { css, open_tab, wait }
+import test_tabs { css, wait }
 import ./player {
-  choose_day, cut, gather, halve_monday, let_go_of_winning_handful, marked, open_shop,
+  choose_day, cut, day_dealt, figures, gather, halve, let_go_of_winning_handful, marked, open_page,
+  open_shop,
 }
 
 with test_tabs
 
 test "halving wins Monday at par, and Space goes on to Tuesday" {
   tab = open_shop()
-  fake = halve_monday(tab)
+  fake = halve(tab)
   expect marked(tab, "fake") == [fake] and marked(tab, "good").size == 7
   expect tab.texts(css(".news")) == ["The fake was coin {fake}. You took 3 drops, and par is 3."]
   expect tab.texts(css(".dial text")) == ["Par!", "3 drops"] and tab.count(css(".star.earned")) == 3
@@ -22,7 +23,7 @@ test "halving wins Monday at par, and Space goes on to Tuesday" {
 test "a wasted drop costs a star, and the day can be played again" {
   tab = open_shop()
   _ = cut(tab, 1, 8)
-  _ = halve_monday(tab)
+  _ = halve(tab)
   expect tab.texts(css(".dial text")) == ["1 over par", "4 drops"]
   expect tab.count(css(".star.earned")) == 2
   tab.click("Monday again")
@@ -31,7 +32,7 @@ test "a wasted drop costs a star, and the day can be played again" {
 
 test "once the last fake is exposed, holding Space neither opens the trap nor skips the result" {
   tab = open_shop()
-  _ = halve_monday(tab, then_wait: 0s)
+  _ = halve(tab, then_wait: 0s)
   tab.key_down("space")
   wait(3s)
   expect tab.count(css(".trap.open")) == 0
@@ -45,7 +46,7 @@ test "leaving a day asks first, but only once a drop has been made" {
   tab = open_shop()
   choose_day(tab, "Thursday")
   expect tab.has_text(css(".news"), "Exactly 2 of these 14 coins are fakes.")
-  expect tab.texts(css(".day[aria-current=true] strong")) == ["Thursday"]
+  expect day_dealt(tab) == "Thursday"
 
   // Space mustn't press a day's button that has the focus.
   expect tab.is_focused(css("#trap"))
@@ -56,7 +57,12 @@ test "leaving a day asks first, but only once a drop has been made" {
   expect tab.texts(css(".tally .figure")) == ["0/2", "1"]
   choose_day(tab, "Sunday")
   tab.click("Give up")
-  expect tab.texts(css(".receipt dd")) == ["0 of 20", "0 of 4", "10,626", "3.0"]
+  expect figures(tab) == [
+    "Coins cleared: 0 of 20",
+    "Fakes exposed: 0 of 4",
+    "Possible answers: 10,626",
+    "Coins a second: 3.0",
+  ]
 }
 
 test "a handful that's falling doesn't land in the next day's round" {
@@ -90,7 +96,7 @@ test "a best score outlasts a reload, which opens the first unfinished day" {
   tab = open_shop()
   _ = cut(tab, 1, 8)
   expect tab.count(css(".best")) == 0
-  _ = halve_monday(tab)
+  _ = halve(tab)
   tab.reload()
   expect tab.texts(css(".day"))[..2]
     == ["Monday 1 fake in 8 · par 3 best 4", "Tuesday 1 fake in 16 · par 4"]
@@ -101,12 +107,11 @@ test "a best score outlasts a reload, which opens the first unfinished day" {
 test "two tabs play their own rounds, and keep the better score" {
   set_time_limit(120s)
   slower = open_shop()
-  quicker = open_tab("/")
-  quicker.set_frame_rate(12)
+  quicker = open_page()
   _ = cut(slower, 1, 8)
-  _ = halve_monday(quicker)
+  _ = halve(quicker)
   expect slower.texts(css(".tally .figure")) == ["0/1", "1"]
-  _ = halve_monday(slower)
+  _ = halve(slower)
   for tab in [slower, quicker] { expect tab.texts(css(".best")) == ["best 3"] }
 }
 
