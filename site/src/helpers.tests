@@ -2,7 +2,7 @@ import json
 import ./advice { most_even_cut }
 import ./evidence { Drop, Evidence }
 import ./handful { Handful }
-import ./run { Run }
+import ./run { Run, day_of, pay_of, starting_drops }
 
 // Builds evidence from pictures of its drops. In "..xxx." three coins rang false, and in "o....o"
 // the last and the first rang true. A dash is an empty place that the handful reaches across.
@@ -28,14 +28,20 @@ pub fn handful_from(picture: Str) -> Handful {
   Handful { first: 0, span, coin_count, nailed }
 }
 
-// A run that's on this purse, with these fakes. The first few have been exposed, by a drop each.
+// A run that's on this purse, with these fakes, having spent what each earlier purse paid. The
+// first few fakes have been exposed, by a drop each.
 pub fn run_with_fakes(purse: Size, fakes: [Size], exposed: Size = 0) -> Run {
-  dealt = run_at(purse)
-  coin_count = dealt.day().coin_count
-  text = json.encode(dealt)
-  (before, some(rest)) = text.cut_text(`"fakes":`) else panic("a run has fakes")
-  layout = json.encode(List.filled_by(coin_count, coin => fakes.has(coin)))
-  var run = json.decode<Run>("{before}\"fakes\":{layout}{rest.cut(']').1 else ""}")
+  coin_count = day_of(purse).coin_count
+  pays = List.filled_by(purse, earlier => pay_of(earlier))
+
+  // A run's fakes are private and dealt at random, so only a saved run can have chosen ones.
+  saved = json.fill(
+    `{"id": 1, "solved": ?, "fakes": ?, "handfuls": [], "drops_left": ?, "was_ended": false}`,
+    pays.map(pay => json.fill_raw(`{"paid": ?, "took": ?}`, pay, pay)),
+    List.filled_by(coin_count, coin => fakes.has(coin)),
+    starting_drops + pay_of(purse),
+  )
+  var run = json.decode<Run>(saved)
   for first in fakes[..exposed] { run.spend(Handful { first, span: 1, coin_count }) }
   run
 }

@@ -1,8 +1,6 @@
 import test_tabs { BrowserTab, becomes_true, css, wait }
 import ./helpers { run_at, run_with_fakes, take_par, whole_purse }
-import ./player {
-  accounts, choose_day, cut, end_run, halve, marked, nailed, on_track, open_kept_run, open_shop,
-}
+import ./player { accounts, choose_day, cut, end_run, halve, marked, nailed, on_track, open_kept_run, open_shop }
 
 with test_tabs
 

@@ -178,33 +178,6 @@ test "a fake that another tab exposes is taken out of this tab's pan, at no cost
   expect standing(tab) == "Week 1 · Score 2 · 10 drops left"
 }
 
-test "a run that was saved before fakes were nailed keeps a ring that an exposed fake spoiled" {
-  tab = open_shop()
-  saved = `
-    {
-      "id": 1,
-      "solved": [{"paid": 3, "took": 3}, {"paid": 4, "took": 4}],
-      "fakes": [false, false, true, false, false, false, false, true, false, false],
-      "handfuls": [
-        {"first": 2, "size": 1, "coin_count": 10},
-        {"first": 1, "size": 3, "coin_count": 10}
-      ],
-      "drops_left": 9,
-      "was_ended": false
-    }
-    `
-  tab.store(:local, "run", saved)
-  tab.reload()
-  expect nailed(tab) == [3] and marked(tab, "good").is_empty()
-  expect not cut(tab, 2, 2)
-  tab.reload()
-  expect till_roll(tab) == [
-    "A false ring from coin 3.",
-    "A false ring from coins 2–4.",
-    "A true ring from coins 2 and 4.",
-  ]
-}
-
 test "a hint reaches across the empty place, and leaves the nailed coin out" {
   tab = with_coin_3_nailed()
   tab.press("h")

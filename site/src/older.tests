@@ -4,10 +4,7 @@ import test_tabs { BrowserTab, css, open_blank_tab, wait }
 import ./handful { Handful }
 import ./helpers { take_par, wednesday_run, whole_purse }
 import ./keeper { storage_key }
-import ./player {
-  choose_day, choose_run, cut, end_run, figure, marked, nailed, open_page, open_run, open_shop,
-  standing, till_roll, times_asked,
-}
+import ./player { choose_day, choose_run, cut, end_run, figure, marked, nailed, open_page, open_run, open_shop, standing, till_roll, times_asked }
 import ./run { Run }
 
 with test_tabs
@@ -84,6 +81,20 @@ test "a run from before the nails carries over, and once it's ended an older tab
   save_in_older_tab(tab, before_the_nails([(3, 1), (2, 3), (10, 1)]))
   tab.reload()
   expect standing(tab) == "" and tab.texts(css(".run strong")) == ["Start a run"]
+}
+
+test "a run that was saved before fakes were nailed keeps a ring that an exposed fake spoiled" {
+  tab = open_shop()
+  save_in_older_tab(tab, before_the_nails([(3, 1), (2, 3)]))
+  tab.reload()
+  expect nailed(tab) == [3] and marked(tab, "good").is_empty()
+  expect not cut(tab, 2, 2)
+  tab.reload()
+  expect till_roll(tab) == [
+    "A false ring from coin 3.",
+    "A false ring from coins 2–4.",
+    "A true ring from coins 2 and 4.",
+  ]
 }
 
 test "a run from the page that brought in the nails carries over with its true ring" {

@@ -1,8 +1,5 @@
 import test_tabs { css, wait }
-import ./player {
-  accounts, choose_day, choose_run, cut, day_dealt, end_run, figure, figures, gather, halve,
-  let_go_of_winning_handful, marked, open_run, open_shop, standing, till_roll, times_asked, waste,
-}
+import ./player { accounts, choose_day, choose_run, cut, day_dealt, end_run, figure, figures, gather, halve, let_go_of_winning_handful, marked, open_run, open_shop, standing, till_roll, times_asked, waste }
 
 with test_tabs
 

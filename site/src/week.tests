@@ -1,8 +1,5 @@
 import test_tabs { css, wait }
-import ./player {
-  choose_day, cut, day_dealt, figures, gather, halve, let_go_of_winning_handful, marked, open_page,
-  open_shop,
-}
+import ./player { choose_day, cut, day_dealt, figures, gather, halve, let_go_of_winning_handful, marked, open_page, open_shop }
 
 with test_tabs
 
