@@ -1,5 +1,7 @@
 import test_tabs { css, open_tab, wait }
-import ./player { center_of_coin, cut, halve, is_near, marked, numbers_in, open_shop, wait_for_coin }
+import ./player {
+  center_of_coin, cut, halve, is_near, marked, numbers_in, open_shop, wait_for_coin,
+}
 
 with test_tabs
 

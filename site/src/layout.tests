@@ -1,6 +1,9 @@
 import test_tabs { BrowserTab, becomes_true, css, wait }
 import ./helpers { run_at, run_with_fakes, take_par, whole_purse }
-import ./player { accounts, choose_day, cut, end_run, halve, marked, nailed, on_track, open_kept_run, open_shop }
+import ./player {
+  accounts, choose_day, choose_run, cut, end_run, halve, marked, nailed, on_track, open_kept_run,
+  open_shop,
+}
 
 with test_tabs
 
@@ -150,4 +153,27 @@ test "no part is cut off or covered when three empty places make a handful's nam
   expect tab.texts(css(".news"))
     == ["A false ring from coins 11, 12, 14, 15, 17, 18, 20–24, 1 and 2. That clears coins 3–10."]
   expect windows_that_do_not_fit(tab) == []
+}
+
+fn is_at_top(tab: BrowserTab) -> Bool { tab.bounding_box(css("#shop")).y == 0.0 }
+
+fn scroll_down(tab: BrowserTab) {
+  tab.scroll_by(css(".news"), 0.0, 400.0)
+  expect becomes_true(2s, () => not is_at_top(tab))
+}
+
+test "on a phone, choosing a day or a run from below the machine goes back to the top" {
+  set_time_limit(120s)
+  tab = open_shop()
+  tab.resize(390, 750)
+  for chooses_run in [false, true] {
+    scroll_down(tab)
+    if chooses_run { choose_run(tab) } else { choose_day(tab, "Friday") }
+    expect is_at_top(tab) and tab.is_focused(css("#trap"))
+  }
+
+  end_run(tab)
+  scroll_down(tab)
+  tab.click("Start a new run")
+  expect is_at_top(tab)
 }

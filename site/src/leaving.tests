@@ -1,5 +1,8 @@
 import test_tabs { BrowserTab, css, wait }
-import ./player { choose_day, cut, day_dealt, gather, halve, let_go_of_winning_handful, marked, open_shop, solve_by_hints, till_roll, times_asked }
+import ./player {
+  choose_day, cut, day_dealt, gather, halve, let_go_of_winning_handful, marked, open_shop,
+  solve_by_hints, till_roll, times_asked,
+}
 
 with test_tabs
 

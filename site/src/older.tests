@@ -4,7 +4,10 @@ import test_tabs { BrowserTab, css, open_blank_tab, wait }
 import ./handful { Handful }
 import ./helpers { take_par, wednesday_run, whole_purse }
 import ./keeper { storage_key }
-import ./player { choose_day, choose_run, cut, end_run, figure, marked, nailed, open_page, open_run, open_shop, standing, till_roll, times_asked }
+import ./player {
+  choose_day, choose_run, cut, end_run, figure, marked, nailed, open_page, open_run, open_shop,
+  standing, till_roll, times_asked,
+}
 import ./run { Run }
 
 with test_tabs

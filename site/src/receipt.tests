@@ -1,5 +1,5 @@
 import test_tabs { css, role }
-import ./player { cut, figures, halve, numbers_in, open_shop }
+import ./player { choose_day, cut, figures, halve, numbers_in, open_shop }
 
 with test_tabs
 
@@ -57,4 +57,16 @@ test "each mark heads its own coin's column, and each line keeps its own ring" {
     shape = if (fake - 1) % (2 * size) < size { "jagged" } else { "clean" }
     expect tab.count(css(".receipt li:nth-child({line + 1}) .{shape}")) == size
   }
+}
+
+test "the heading has a dot for each coin, and numbers just the odd ones if there are over 16" {
+  (title, coin_count, numbers) = each(
+    ("Tuesday", 16, "1 2 3 4 5 6 7 8 9 10 11 12 13 14 15 16"),
+    ("Saturday", 19, "1 3 5 7 9 11 13 15 17 19"),
+    ("Sunday", 24, "1 3 5 7 9 11 13 15 17 19 21 23"),
+  )
+  tab = open_shop()
+  choose_day(tab, title)
+  expect tab.count(css(".heading circle")) == coin_count
+  expect tab.texts(css(".heading text")).join(" ") == numbers
 }

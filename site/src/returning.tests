@@ -2,7 +2,10 @@ import json
 import test_tabs { css }
 import ./helpers { run_at, take_par, whole_purse }
 import ./keeper { storage_key }
-import ./player { accounts, choose_day, cut, day_dealt, end_run, figure, gather, halve, marked, open_kept_run, open_run, open_shop, standing, till_roll, times_asked }
+import ./player {
+  accounts, choose_day, cut, day_dealt, end_run, figure, gather, halve, marked, open_kept_run,
+  open_run, open_shop, standing, till_roll, times_asked,
+}
 import ./run { Run }
 
 with test_tabs

@@ -1,5 +1,10 @@
 import test_tabs { css, wait }
-import ./player { accounts, choose_day, choose_run, cut, day_dealt, end_run, figure, figures, gather, halve, let_go_of_winning_handful, marked, open_run, open_shop, standing, till_roll, times_asked, waste }
+import ./helpers { run_with_fakes }
+import ./player {
+  accounts, choose_day, choose_run, cut, day_dealt, end_run, figure, figures, gather, halve,
+  let_go_of_winning_handful, marked, nailed, open_kept_run, open_run, open_shop, solve_by_hints,
+  standing, till_roll, times_asked, waste,
+}
 
 with test_tabs
 
@@ -169,4 +174,58 @@ test "ending the run while the winning handful falls counts that purse" {
   wait(2s)
   expect tab.texts(css(".sign text")) == ["CLOSED", "1 purse solved"]
   expect accounts(tab) == ["1 Monday 3 3"] and tab.texts(css(".best-run")) == ["best 1"]
+}
+
+test "the question about giving up says where the player will go" {
+  tab = open_shop()
+  choose_day(tab, "Thursday")
+  _ = cut(tab, 1, 3)
+  choose_day(tab, "Friday")
+  expect tab.is_visible("Give up on this purse?")
+  expect tab.is_visible("You’ll start Friday with new coins.")
+  tab.click("Keep going")
+  choose_run(tab)
+  expect tab.is_visible("You’ll start a run.")
+  tab.click("Give up")
+  choose_day(tab, "Thursday")
+  _ = cut(tab, 1, 3)
+  choose_run(tab)
+  expect tab.is_visible("You’ll go back to your run.")
+}
+
+test "a solved Sunday leads back to the run that was set aside, with no question" {
+  set_time_limit(180s)
+  tab = open_run()
+  waste(tab, 1)
+  choose_day(tab, "Sunday")
+  _ = solve_by_hints(tab)
+  expect tab.texts(css(".next-steps button")) == ["Sunday again", "Back to your run"]
+  tab.press("space")
+  expect day_dealt(tab) == "Monday" and standing(tab) == "Week 1 · Score 0 · 7 drops left"
+  expect till_roll(tab).size == 1 and tab.count(css("dialog[open]")) == 0
+  expect tab.texts(css(".news")) == ["A false ring from all 8 coins."]
+}
+
+test "the last drop is counted in the singular, under the red lamp and to a screen reader" {
+  set_time_limit(120s)
+  tab = open_run()
+  waste(tab, 7)
+  expect tab.texts(css(".running-out text")) == ["1", "drop left"]
+  expect tab.name_of(css(".machine"))
+    == "8 coins roll round a track, over a trap. Week 1 · Score 0 · 1 drop left"
+}
+
+test "one lucky drop solves the second Sunday, and the third week's Monday pays 1" {
+  set_time_limit(120s)
+  tab = open_kept_run(run_with_fakes(13, [0, 1, 2, 3]))
+  expect standing(tab) == "Week 2 · Score 13 · 19 drops left"
+  expect not cut(tab, 5, 20) and nailed(tab) == [1, 2, 3, 4]
+  expect tab.texts(css(".news"))
+    == ["A true ring from coins 5–24. That clears coins 5–24, and exposes coins 1–4!"]
+  wait(2s)
+  expect tab.texts(css(".news"))
+    == ["The fakes were coins 1–4. You took 1 drop, and have 18 left. Monday pays 1."]
+  expect tab.texts(css(".dial text")) == ["Monday pays", "+1", "drop"]
+  tab.click("On to Monday")
+  expect standing(tab) == "Week 3 · Score 14 · 19 drops left"
 }

@@ -1,5 +1,7 @@
 import test_tabs { BrowserTab, css, wait }
-import ./player { choose_day, cut, gather, let_go_of_winning_handful, open_shop, solve_by_hints, till_roll }
+import ./player {
+  choose_day, cut, gather, let_go_of_winning_handful, open_shop, solve_by_hints, till_roll,
+}
 
 with test_tabs
 

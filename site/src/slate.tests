@@ -1,7 +1,9 @@
 import test_tabs { BrowserTab, css, wait }
 import ./geometry { Point }
 import ./helpers { wednesday_run }
-import ./player { center_of_coin, choose_day, cut, marked, numbers_in, on_track, open_kept_run, open_shop }
+import ./player {
+  center_of_coin, choose_day, cut, marked, numbers_in, on_track, open_kept_run, open_shop,
+}
 
 with test_tabs
 

@@ -1,6 +1,8 @@
 import test_tabs { wait }
 import ./helpers { handful_from, wednesday_run }
-import ./player { choose_run, end_run, gather, halve, let_go, open_kept_run, open_page, turn_wheel_to }
+import ./player {
+  choose_run, end_run, gather, halve, let_go, open_kept_run, open_page, turn_wheel_to,
+}
 
 // It fails the test if it's given a tone that the player wouldn't hear at once.
 data FakeSpeaker { is_prepared: Bool = false, is_held_back: Bool = false }

@@ -2,7 +2,10 @@ import json
 import test_tabs { BrowserTab, css, wait }
 import ./helpers { run_at, take_par, whole_purse }
 import ./keeper { storage_key }
-import ./player { choose_day, choose_run, cut, day_dealt, end_run, gather, marked, open_kept_run, open_page, open_run, open_shop, standing, till_roll }
+import ./player {
+  choose_day, choose_run, cut, day_dealt, end_run, gather, marked, open_kept_run, open_page,
+  open_run, open_shop, standing, till_roll,
+}
 import ./run { Run }
 
 with test_tabs

@@ -88,6 +88,14 @@ test "the choice to mute is remembered" {
   expect tab.attribute("Mute", "aria-pressed") == "false"
 }
 
+test "half speed is remembered" {
+  tab = open_shop()
+  tab.click("Half speed")
+  tab.reload()
+  expect tab.attribute("Half speed", "aria-pressed") == "true"
+  expect figure(tab, "Coins a second") == "0.6"
+}
+
 test "at half speed, two coins pass in the time that four would" {
   tab = open_shop()
   tab.click("Half speed")

@@ -2,7 +2,10 @@ import json
 import test_tabs { BrowserTab, css, wait }
 import ./helpers { run_at }
 import ./keeper { storage_key }
-import ./player { choose_day, choose_run, cut, end_run, halve, open_page, open_run, open_shop, standing, till_roll, times_asked }
+import ./player {
+  choose_day, choose_run, cut, end_run, halve, open_page, open_run, open_shop, standing, till_roll,
+  times_asked,
+}
 
 with test_tabs
 

@@ -1,5 +1,8 @@
 import test_tabs { css, wait }
-import ./player { choose_day, cut, day_dealt, figures, gather, halve, let_go_of_winning_handful, marked, open_page, open_shop }
+import ./player {
+  choose_day, cut, day_dealt, figures, gather, halve, let_go_of_winning_handful, marked, open_page,
+  open_shop, waste,
+}
 
 with test_tabs
 
@@ -130,4 +133,45 @@ test "a day's fakes aren't always in the same place" {
   }
 
   expect rings.size == 2
+}
+
+test "a lucky drop is under par, and a worse round afterward leaves its stars and its best" {
+  set_time_limit(120s)
+  tab = open_shop()
+  while not cut(tab, 3, 1) {
+    choose_day(tab, "Monday")
+    tab.click("Give up")
+  }
+
+  wait(2s)
+  expect tab.texts(css(".news")) == ["The fake was coin 3. You took 1 drop, and par is 3."]
+  expect tab.texts(css(".dial text")) == ["2 under par!", "1 drop"]
+  expect tab.count(css(".star.earned")) == 3
+  expect tab.texts(css(".tally:last-child text")) == ["1", "drop"]
+
+  tab.click("Monday again")
+  waste(tab, 3)
+  _ = halve(tab)
+  expect tab.texts(css(".dial text")) == ["3 over par", "6 drops"]
+  expect tab.count(css(".star.earned")) == 1
+  expect tab.count(css(".won")) == 3 and tab.texts(css(".best")) == ["best 1"]
+}
+
+test "the README's three drops solve Monday, wherever the fake is" {
+  set_time_limit(240s)
+  tab = open_shop()
+  var fakes = Set<Int>()
+  while fakes.size < 8 {
+    for size in [4, 2, 1] {
+      silver = marked(tab, "unknown")
+      expect silver.size == 2 * size
+      _ = cut(tab, silver[0], size)
+    }
+
+    wait(2s)
+    [fake] = marked(tab, "fake") else panic("Monday has one fake")
+    expect tab.texts(css(".news")) == ["The fake was coin {fake}. You took 3 drops, and par is 3."]
+    fakes.add(fake)
+    tab.click("Monday again")
+  }
 }
