@@ -59,7 +59,7 @@ view Page() {
   <main
     id="shop"
     class="dark"
-    class.closed={shop.is_closed}
+    class.closed={shop.stage is :closed(_)}
     on.keydown={if event.key == " " { controls.hold_key(event) } else { tools.press_key(event) }}
     on.keyup={controls.let_go_of_key(event)}
   >
@@ -70,11 +70,11 @@ view Page() {
       <div class="stage"><Machine/></div>
       <div class="front">
         <News/>
-        if shop.is_over { <NextSteps/> } else { <TrapButton/> }
+        if shop.stage is :in_play { <TrapButton/> } else { <NextSteps/> }
       </div>
       <Tools class="tools"/>
     </div>
-    if shop.is_closed and shop.run is some(run) {
+    if shop.stage is :closed(run) {
       <Accounts run={run} class="till"/>
     } else {
       <Receipt class="till"/>
@@ -87,10 +87,10 @@ view Page() {
 
 view News() {
   <p class="news" role="status">
-    if shop.is_closed and shop.run is some(run) {
+    if shop.stage is :closed(run) {
       <strong>{words.closing(run)}</strong>
-      " You solved {shop.score.with_noun("purse", "purses")}, and your best is {scores.records.best_run}."
-    } else if shop.is_over {
+      " You solved {shop.purses_solved.with_noun("purse", "purses")}, and your best is {scores.records.best_run}."
+    } else if shop.stage is not :in_play {
       <strong>
         <Sentence text={words.verdict(vault.game.round.evidence.coins_marked(:fake))}/>
       </strong>

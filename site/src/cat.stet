@@ -11,7 +11,10 @@ fn current_mood() -> Mood {
   }
 
   if vault.game.in_flight is not none { return :watching }
-  if shop.is_over and not shop.is_closed { :pleased } else { :dozing }
+  match shop.stage {
+    :solved_day | :solved_in_run(_) => :pleased
+    :in_play | :closed(_) => :dozing
+  }
 }
 
 pub view Cat() {

@@ -63,8 +63,8 @@ fn ask_if_play_would_be_lost(event: BeforeUnloadEvent) {
 }
 
 pub fn hold_key(event: KeyEvent) {
-  // When the day is over, a fresh press is left to the button that has the focus.
-  if shop.is_over and not event.repeat { return }
+  // Once a result shows, a fresh press is left to the button that has the focus.
+  if shop.stage is not :in_play and not event.repeat { return }
   event.prevent_default()
   if not event.repeat { hold(:key(event.key)) }
 }

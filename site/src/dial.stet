@@ -1,9 +1,9 @@
-// The dial at the hub, which gives the odds of the handful in the pan, and at last the day's score
+// The dial at the hub, which gives the odds of the handful in the pan, and at last the day's stars
 // or what a run's next purse pays.
 import ./words
 import ./advice { appraisal, odds_of }
 import ./geometry { hub }
-import ./run { day_of, pay_of }
+import ./run { Run }
 import ./shop
 import ./vault
 
@@ -13,14 +13,11 @@ const swing = 80
 pub view Dial() {
   <g class="dial" transform="translate({hub.text()})">
     <circle class="enamel" r="113"/>
-    if not shop.is_over {
-      <Gauge/>
-    } else if shop.is_closed {
-      <ClosedSign/>
-    } else if shop.run is some(run) {
-      <Wage purse={run.purse() + 1}/>
-    } else {
-      <Score/>
+    match shop.stage {
+      :in_play => <Gauge/>
+      :solved_day => <Stars/>
+      :solved_in_run(run) => <Wage run={run}/>
+      :closed(_) => <ClosedSign/>
     }
   </g>
 }
@@ -49,7 +46,7 @@ view Gauge() {
   }
 }
 
-view Score() {
+view Stars() {
   for star in 0..3 {
     <g transform="translate({(star - 1) * 58} {if star == 1 { -54 } else { -32 }})">
       <path
@@ -64,11 +61,11 @@ view Score() {
   <text y="62">{shop.drop_count.with_noun("drop", "drops")}</text>
 }
 
-view Wage(purse: Size) {
-  <text y="-46">"{day_of(purse).title} pays"</text>
-  <text class="wage" y="28">"+{pay_of(purse)}"</text>
+view Wage(run: Run) {
+  <text y="-46">"{run.next_day().title} pays"</text>
+  <text class="wage" y="28">"+{run.next_pay()}"</text>
   <text y="62">
-    if pay_of(purse) == 1 { "drop" } else { "drops" }
+    if run.next_pay() == 1 { "drop" } else { "drops" }
   </text>
 }
 
@@ -78,7 +75,7 @@ view ClosedSign() {
     <path class="cord" d="M -96 -42 L 0 -100 L 96 -42"/>
     <rect x="-146" y="-46" width="292" height="132" rx="12"/>
     <text class="closed" y="20">"CLOSED"</text>
-    <text y="62">"{shop.score.with_noun("purse", "purses")} solved"</text>
+    <text y="62">"{shop.purses_solved.with_noun("purse", "purses")} solved"</text>
   </g>
   <circle class="pivot" cy="-100" r="7"/>
 }

@@ -16,7 +16,7 @@ import ./words
 pub view Machine() {
   // A screen reader skips the text inside a picture.
   live stock = shop.run.map(
-    run => ". {words.standing(run, shop.score)} · {run.drops_left.with_noun("drop", "drops")} left"
+    run => ". {words.standing(run, shop.purses_solved)} · {run.drops_left.with_noun("drop", "drops")} left"
   )
 
   <svg
@@ -75,7 +75,7 @@ view Stock(run: Run) {
   <g class="plate">
     <rect x={300 - @half_width} y="732" width={2 * @half_width} height="44" rx="6"/>
     <text x="300" y="764">
-      {words.standing(run, shop.score)}
+      {words.standing(run, shop.purses_solved)}
       if keeper.is_at_risk { <tspan class="unsaved">" · Not saved"</tspan> }
     </text>
   </g>

@@ -55,7 +55,7 @@ pub view Accounts(run: Run, ...section) {
     <dl>
       <div><dt>"Drops to start"</dt><dd>{starting_drops}</dd></div>
       <div><dt>"Drops left"</dt><dd>{run.drops_left}</dd></div>
-      <div><dt>"Purses solved"</dt><dd>{shop.score}</dd></div>
+      <div><dt>"Purses solved"</dt><dd>{shop.purses_solved}</dd></div>
       <div><dt>"Best run"</dt><dd>{scores.records.best_run}</dd></div>
     </dl>
   </section>

@@ -77,6 +77,10 @@ pub fn Run.purse(self) -> Size { @solved.size }
 
 pub fn Run.day(self) -> Day { day_of(@purse()) }
 
+pub fn Run.next_day(self) -> Day { day_of(@purse() + 1) }
+
+pub fn Run.next_pay(self) -> Size { pay_of(@purse() + 1) }
+
 // Proofs in other files may speak of the fakes, though their code can't.
 pub spec fn Run.layout(self) -> Layout { @fakes }
 
@@ -116,6 +120,11 @@ pub fn Run.go_on(edit self, seed: Int) -> Bool {
       and @solved[..old @solved.size] == old @solved
       and @solved[old @solved.size].took == old @handfuls.size
       and @drops_left == old @drops_left + pay_of(@solved.size)
+  }
+
+  // It's the purse that the player was promised.
+  claim if result {
+    @day() == (old self).next_day() and @drops_left == old @drops_left + (old self).next_pay()
   }
 
   if @was_ended or not @round().is_solved() { return false }

@@ -34,13 +34,26 @@ pub live caught = vault.game.caught()
 pub live next_coin = vault.game.track.next_coin(@nailed)
 pub live is_ringing = vault.game.in_flight is some(current) and current.age >= flight.lands_at
 pub live is_solved = vault.game.round.is_solved()
-pub live is_over = (@is_solved or @is_run_over) and vault.game.in_flight is none
 
 // This is none in an ordinary round, even if a run has been set aside.
 pub live run: Run? = vault.game.run
 live is_run_over = @run?.is_over() else false
-pub live is_closed = @is_run_over and vault.game.in_flight is none
-pub live score: Size = (@run?.solved.size else 0) + (if @is_solved { 1 } else { 0 })
+pub live purses_solved: Size = (@run?.solved.size else 0) + (if @is_solved { 1 } else { 0 })
+
+// How the purse stands, as the player sees it.
+pub type Stage = in_play | solved_day | solved_in_run(Run) | closed(Run)
+
+// A result only shows once the last handful is back on the track.
+pub live stage: Stage = match @run {
+  _ if vault.game.in_flight is not none => :in_play
+  some(run) if @is_run_over => :closed(run)
+  _ if not @is_solved => :in_play
+  some(run) => :solved_in_run(run)
+  none => :solved_day
+}
+
+// The run that's on the counter, until its shop closes.
+pub live open_run: Run? = if @stage is :closed(_) { none } else { @run }
 
 // The pace is in hundredths of a coin each second, and the speed is a distance each millisecond.
 pub live pace: Size = vault.game.day.pace(@drop_count) / (if preferences.is_slow { 2 } else { 1 })
@@ -120,19 +133,19 @@ task keep_rolling {
 }
 
 fn advance(milliseconds: Size) {
-  (caught_before, was_over) = (@caught?.size() else 0, @is_over)
+  (caught_before, was_in_play) = (@caught?.size() else 0, @stage is :in_play)
   announce(vault.advance(milliseconds, @speed))
   if @caught is some(handful) and handful.size() > caught_before {
     sounds.catch_coin(handful.size())
   }
 
-  if @is_over and not was_over and not @is_closed {
+  if was_in_play and @stage is :solved_day | :solved_in_run(_) {
     sounds.award(vault.game.day.stars(@drop_count))
   }
 }
 
 task ring_closing_bell {
-  run while @is_closed
+  run while @stage is :closed(_)
 
   sounds.close_shop()
 }
@@ -147,7 +160,7 @@ fn announce(landing: Landing?) {
 
 fn record_score() {
   if @run is not none {
-    scores.record_run(@score)
+    scores.record_run(@purses_solved)
   } else if @is_solved and not @has_had_hint {
     scores.record(vault.game.day, @drop_count)
   }

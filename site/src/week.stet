@@ -2,7 +2,7 @@
 import icons { Icon }
 import ./days { Day }
 import ./keeper
-import ./run { day_of, week_of }
+import ./run { week_of }
 import ./scores
 import ./shop
 import ./vault { Choice }
@@ -14,12 +14,12 @@ action choose(choice: Choice) {
   shop.land_now()
   if vault.game.is_under_way() {
     if not await shop.give_up(choice) { return }
-  } else if choice != :run or shop.run is none or shop.is_closed {
+  } else if choice != :run or shop.open_run is none {
     shop.move_on(choice)
   }
 
   // A run may come back at a solved purse, whose own button takes the focus.
-  if not shop.is_over { Window.focus("trap") }
+  if shop.stage is :in_play { Window.focus("trap") }
 
   // On a phone, the list of days is below the machine.
   Window.scroll_to("shop")
@@ -47,7 +47,7 @@ pub view Week(...nav) {
 }
 
 view RunButton() {
-  live current = if shop.run is none or shop.is_closed { keeper.unfinished } else { shop.run }
+  live current = shop.open_run else keeper.unfinished
 
   <button class="plain run" aria-current={shop.run is not none} on.click={choose(:run)}>
     if @current is some(run) {
@@ -81,27 +81,34 @@ fn start_again() {
   Window.scroll_to("shop")
 }
 
-// These take the place of the trap's button when a day is over.
+// These take the place of the trap's button once a result shows.
 pub view NextSteps() {
   live next: Choice = if vault.game.day.next() is some(day) { :day(day) } else { :run }
 
   <div class="next-steps">
-    if shop.is_closed {
-      // This doesn't take the focus, or one more press of Space would sweep the accounts away.
-      <button class="primary" on.click={start_again()}>"Start a new run"</button>
-    } else if shop.run is some(run) {
-      <button class="primary" autofocus on.click={shop.go_on()}>
-        "On to {day_of(run.purse() + 1).title}"
-      </button>
-    } else {
-      <button on.click={shop.move_on(:day(vault.game.day))}>"{vault.game.day.title} again"</button>
-      <button class="primary" autofocus on.click={shop.move_on(@next)}>
-        match @next {
-          :day(day) => "On to {day.title}"
-          :run if keeper.unfinished is none => "Start a run"
-          :run => "Back to your run"
-        }
-      </button>
+    match shop.stage {
+      :in_play => {}
+      :solved_day => {
+        <button on.click={shop.move_on(:day(vault.game.day))}>
+          "{vault.game.day.title} again"
+        </button>
+        <button class="primary" autofocus on.click={shop.move_on(@next)}>
+          match @next {
+            :day(day) => "On to {day.title}"
+            :run if keeper.unfinished is none => "Start a run"
+            :run => "Back to your run"
+          }
+        </button>
+      }
+      :solved_in_run(run) => {
+        <button class="primary" autofocus on.click={shop.go_on()}>
+          "On to {run.next_day().title}"
+        </button>
+      }
+      :closed(_) => {
+        // This doesn't take the focus, or one more press of Space would sweep the accounts away.
+        <button class="primary" on.click={start_again()}>"Start a new run"</button>
+      }
     }
   </div>
 }

@@ -1,7 +1,7 @@
 // Puts coins and results into sentences.
 import ./evidence { Drop, Evidence, Mark }
 import ./handful { Handful }
-import ./run { Run, day_of, pay_of, week_of }
+import ./run { Run, week_of }
 
 // A list with more parts than this is given as a count, to keep a report to a line or two.
 const most_parts_listed = 4
@@ -100,9 +100,8 @@ pub fn standing(run: Run, score: Size) -> Text { "Week {week_of(run.purse())} ·
 
 // What the player is told once a run's purse is solved.
 pub fn prospects(run: Run) -> Text {
-  next = run.purse() + 1
   took = run.handfuls.size.with_noun("drop", "drops")
-  "You took {took}, and have {run.drops_left} left. {day_of(next).title} pays {pay_of(next)}."
+  "You took {took}, and have {run.drops_left} left. {run.next_day().title} pays {run.next_pay()}."
 }
 
 pub fn closing(run: Run) -> Str {
