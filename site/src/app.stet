@@ -85,34 +85,45 @@ view Page() {
   </main>
 }
 
+// All of its wording is in words.stet.
 view News() {
   <p class="news" role="status">
-    if shop.stage is :closed(run) {
-      <strong>{words.closing(run)}</strong>
-      " You solved {shop.purses_solved.with_noun("purse", "purses")}, and your best is {scores.records.best_run}."
-    } else if shop.stage is not :in_play {
-      <strong>
-        <Sentence text={words.verdict(vault.game.round.evidence.coins_marked(:fake))}/>
-      </strong>
-      if shop.run is some(run) {
-        " {words.prospects(run)}"
-      } else {
-        " You took {shop.drop_count.with_noun("drop", "drops")}, and par is {vault.game.day.par}."
+    match shop.stage {
+      :in_play => <Progress/>
+      :solved_day => {
+        <Verdict/>
+        " {words.drops_taken(shop.drop_count, vault.game.day.par)}"
+        if shop.has_had_hint { " {words.no_record}" }
       }
-      if shop.has_had_hint { " You had a hint, so this sets no record." }
-    } else if shop.hint is some(handful) {
-      <strong class="hint"><Sentence text="Try {words.list_coins(handful.coins())}."/></strong>
-      " With a hint, this purse sets no record."
-    } else if shop.last_drop is some(drop) {
-      <strong class={if drop.rang_false { "false" } else { "true" }}>
-        <Sentence text={words.result_of(drop)}/>
-      </strong>
-      <Sentence text=" {shop.lesson}"/>
-    } else {
-      <strong>{words.briefing(vault.game.day.coin_count, vault.game.day.fake_count)}</strong>
-      " Hold to gather a handful, and let go to hear it ring."
+      :solved_in_run(run) => {
+        <Verdict/>
+        " {words.prospects(run)}"
+      }
+      :closed(run) => {
+        <strong>{words.closing(run)}</strong>
+        " {words.final_score(shop.purses_solved, scores.records.best_run)}"
+      }
     }
   </p>
+}
+
+view Progress() {
+  if shop.hint is some(handful) {
+    <strong class="hint"><Sentence text={words.hint(handful)}/></strong>
+    " {words.cost_of_hint}"
+  } else if shop.last_drop is some(drop) {
+    <strong class={if drop.rang_false { "false" } else { "true" }}>
+      <Sentence text={words.result_of(drop)}/>
+    </strong>
+    <Sentence text=" {shop.lesson}"/>
+  } else {
+    <strong>{words.briefing(vault.game.day.coin_count, vault.game.day.fake_count)}</strong>
+    " {words.instructions}"
+  }
+}
+
+view Verdict() {
+  <strong><Sentence text={words.verdict(vault.game.round.evidence.coins_marked(:fake))}/></strong>
 }
 
 // A browser would otherwise break a line at the dash in "16–21".

@@ -81,6 +81,12 @@ pub fn briefing(coin_count: Size, fake_count: Size) -> Text {
   "Exactly {fake_count} of these {coin_count} coins are fakes."
 }
 
+pub const instructions = "Hold to gather a handful, and let go to hear it ring."
+
+pub fn hint(handful: Handful) -> Text { "Try {list_coins(handful.coins())}." }
+
+pub const cost_of_hint = "With a hint, this purse sets no record."
+
 pub fn scene(coin_count: Size, nailed: [Size]) -> Text {
   rolling = "{coin_count - nailed.size} coins roll round a track, over a trap"
   if nailed.is_empty() { return rolling }
@@ -90,6 +96,12 @@ pub fn scene(coin_count: Size, nailed: [Size]) -> Text {
 pub fn verdict(fakes: [Size]) -> Text {
   "The {if fakes.size == 1 { "fake was" } else { "fakes were" }} {name_coins(fakes)}."
 }
+
+pub fn drops_taken(drop_count: Size, par: Size) -> Text {
+  "You took {drop_count.with_noun("drop", "drops")}, and par is {par}."
+}
+
+pub const no_record = "You had a hint, so this sets no record."
 
 pub fn against_par(drop_count: Size, par: Size) -> Text {
   if drop_count == par { return "Par!" }
@@ -106,4 +118,8 @@ pub fn prospects(run: Run) -> Text {
 
 pub fn closing(run: Run) -> Str {
   if run.was_ended { "You’ve shut up shop." } else { "The drops have run out." }
+}
+
+pub fn final_score(purses_solved: Size, best: Size) -> Text {
+  "You solved {purses_solved.with_noun("purse", "purses")}, and your best is {best}."
 }
