@@ -1,5 +1,4 @@
 // Everything that changes the game, and the state that goes with it. The game is in vault.stet.
-import storage
 import ./keeper
 import ./preferences
 import ./sounds
@@ -70,8 +69,7 @@ pub fn give_up(chosen: Choice) -> Bool {
   has_given_up
 }
 
-live other_tabs = storage.watch(keeper.storage_key, on.outside_change: _ = catch_up())
-live older_tabs = storage.watch(keeper.older_key, on.outside_change: _ = catch_up())
+live other_tabs = keeper.watch(on.change: _ = catch_up())
 
 fn catch_up() -> Bool {
   was_behind = vault.catch_up()
