@@ -29,11 +29,9 @@ body {
   background: #2a160c;
 }
 
-/* Stet's own notices and the toasts keep to a band below the tools, which ends above the trap's arrow
-   and the buttons in each of app.css's layouts. It scrolls with the page, so they can't slide under it. */
+/* Stet's own notices and the toasts keep to a band, which app.css places clear of the tools, the trap's
+   arrow and the buttons. It scrolls with the page, so they can't slide under it. */
 #notices, .toasts {
-  --band-top: calc(3.25 * var(--unit));
-  --band-height: max(128px, min(23svh, 70vw));
   --first-share: min(0.45 * var(--band-height), 4em);
   width: min(100% - 16px, 22em);
   max-width: none;
@@ -69,8 +67,4 @@ body {
   font-size: inherit;
   line-height: inherit;
   animation: none;
-}
-
-@media (orientation: landscape) and (min-width: 480px) and (max-height: 32rem) {
-  #notices, .toasts { --band-height: calc(53svh - var(--band-top)) }
 }

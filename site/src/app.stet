@@ -10,6 +10,7 @@ import ./words
 import ./controls { TrapButton }
 import ./machine { Machine }
 import ./game { Game }
+import ./geometry
 import ./keeper
 import ./round { Round }
 import ./run { Run }
@@ -60,6 +61,9 @@ view Page() {
     id="shop"
     class="dark"
     class.closed={shop.stage is :closed(_)}
+    style.--machine-width={geometry.width}
+    style.--machine-height={geometry.height}
+    style.--tool-count={tools.count}
     on.keydown={if event.key == " " { controls.hold_key(event) } else { tools.press_key(event) }}
     on.keyup={controls.let_go_of_key(event)}
   >

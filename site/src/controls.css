@@ -4,7 +4,7 @@ button {
   justify-content: center;
   gap: 0.6em;
   width: min(100%, 24rem);
-  height: calc(3.5 * var(--unit));
+  height: var(--button-height);
   border-radius: 2rem;
   color: var(--ink);
   background: linear-gradient(#ffe29a, var(--brass));

@@ -1,14 +1,10 @@
 .takings {
+  max-height: var(--most-takings-height, none);
   margin: 0 0 0.5rem;
   padding: 0;
   font-size: min(0.9rem, 7cqi);
   scrollbar-color: #33261a88 transparent;
   scrollbar-width: thin;
-}
-
-/* Beside the machine, a longer table would push the button out of view. */
-@media (width > 56rem) and (height > 32rem) {
-  .takings { max-height: calc(100svh - 21.25rem) }
 }
 
 .takings :global(table) { width: 100%; min-width: 0; table-layout: auto; font-size: inherit }

@@ -1,6 +1,6 @@
 button {
-  width: calc(2.75 * var(--unit));
-  height: calc(2.75 * var(--unit));
+  width: var(--tool-size);
+  height: var(--tool-size);
   min-width: 0;
   min-height: 0;
   border-radius: 50%;

@@ -14,6 +14,8 @@ table Tool | label: Str   | shortcut: Str {
   help     | "Help"       | "?"
 }
 
+pub const count = Tool.all.size
+
 live commands =
   Tool.all.map(tool => shortcuts.Command { id: tool, label: tool.label, keys: tool.shortcut })
 

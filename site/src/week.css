@@ -24,7 +24,7 @@ nav { display: grid; align-content: start; gap: 0.125rem }
 
 .next-steps button {
   flex: 0 1 auto;
-  height: calc(3.5 * var(--unit));
+  height: var(--button-height);
   padding: 0 min(3.5vw, 1.5 * var(--unit));
   border-radius: 2rem;
   font-size: min(4.2vw, 1.15 * var(--unit));
