@@ -4,7 +4,7 @@ import assert from "node:assert/strict"
 import { after, test } from "node:test"
 import { fillStorage, openTab, quit } from "./chromium.mjs"
 import { look } from "./pixels.mjs"
-import { boxesOf, click, cut, gather, letGo, openKeptRun, solve } from "./player.mjs"
+import { boxesOf, chooseDay, click, cut, dayButton, gather, letGo, openKeptRun, solve } from "./player.mjs"
 
 after(quit)
 
@@ -14,7 +14,7 @@ async function openWednesday(theme) {
   await tab.resize(1280, 1000, 2)
   const features = [{ name: "forced-colors", value: "active" }, { name: "prefers-color-scheme", value: theme }]
   await tab.send("Emulation.setEmulatedMedia", { features })
-  await openKeptRun(tab, { purse: 2, fakes: [3, 8], handfuls: [[3, 1]] })
+  await openKeptRun(tab, { day: "Wednesday", fakes: [3, 8], handfuls: [[3, 1]] })
   await cut(tab, 1, 5)
   await tab.wait(2000)
   return tab
@@ -81,12 +81,12 @@ for (const theme of ["light", "dark"]) {
     await read("the help", "dialog[open]")
     await click(tab, ".help .primary")
 
-    await click(tab, ".day")
+    await chooseDay(tab, "Monday")
     await solve(tab)
     await read("a solved day")
-    await click(tab, ".day:last-child")
+    await chooseDay(tab, "Sunday")
     await click(tab, "[aria-label=Hint]")
-    await pointAt(tab, ".day")
+    await pointAt(tab, await dayButton(tab, "Monday"))
     await read("a hint on Sunday")
     await tab.run(`localStorage.clear(); (${fillStorage})()`)
     await click(tab, "[aria-label=Mute]")
@@ -105,7 +105,7 @@ for (const theme of ["light", "dark"]) {
 
     // Smaller pictures are quicker, and do for whole buttons.
     await tab.resize(1000, 700)
-    for (const button of [".day", ".run", "[aria-label=Mute]", "[aria-label='Half speed']"]) {
+    for (const button of [await dayButton(tab, "Monday"), ".run", "[aria-label=Mute]", "[aria-label='Half speed']"]) {
       const [before] = await shapes(button)
       await click(tab, button)
       assert.ok(contrastOf(before, (await shapes(button))[0]) >= 2, button)

@@ -3,7 +3,7 @@
 import assert from "node:assert/strict"
 import { after, test } from "node:test"
 import { openTab, quit } from "./chromium.mjs"
-import { boxesOf, click, cut, gather, letGo, openKeptRun, overlap, phones, solve } from "./player.mjs"
+import { boxesOf, chooseDay, click, cut, gather, letGo, openKeptRun, overlap, phones, solve } from "./player.mjs"
 
 after(quit)
 
@@ -57,7 +57,7 @@ const longestLesson = "That clears coins 10–12, 14–16, 18–20 and 22–24, 
 
 test("the wheel, the sentence and the buttons show together on every screen, with text of up to 24 pixels", async () => {
   const tab = await openTab()
-  await openKeptRun(tab, { purse: 1, fakes: [3], handfuls: [] })
+  await openKeptRun(tab, { day: "Tuesday", fakes: [3], handfuls: [] })
   const found = await misfits(tab, "a new purse")
   await gather(tab, 4, 12)
   found.push(...(await misfits(tab, "gathering")))
@@ -66,7 +66,7 @@ test("the wheel, the sentence and the buttons show together on every screen, wit
   found.push(...(await misfits(tab, "a solved purse")))
 
   // Wednesday has the longest name, and a hint makes the verdict longer.
-  await click(tab, ".day:nth-of-type(4)")
+  await chooseDay(tab, "Wednesday")
   await click(tab, "[aria-label=Hint]")
   await solve(tab)
   assert.deepEqual(await tab.texts(".front button"), ["Wednesday again", "On to Thursday"])
@@ -78,7 +78,7 @@ test("the wheel, the sentence and the buttons show together on every screen, wit
   await tab.waitFor(".sign .closed", "CLOSED")
   found.push(...(await misfits(tab, "closing time")))
 
-  await click(tab, ".day:last-child")
+  await chooseDay(tab, "Sunday")
   await tab.run(`document.querySelector(".news").replaceChildren(
     Object.assign(document.createElement("strong"), { textContent: "${longestRing}" }), " ${longestLesson}")`)
   found.push(...(await misfits(tab, "the longest news")))

@@ -1,16 +1,16 @@
 #!/usr/bin/env node
-// What a page test's tab can't do, tried on the built site in a real Chromium.
+// Leaving the window or the page, with Chromium's own question and Back button. A page test's tab
+// always agrees to leave.
 import assert from "node:assert/strict"
 import { after, test } from "node:test"
-import { fillStorage, openTab, quit, refuseStorage } from "./chromium.mjs"
-import { cut, gather, letGo, tillRoll } from "./player.mjs"
+import { openTab, quit } from "./chromium.mjs"
+import { answer, chooseDay, cut, gather, leave, letGo, openRun, reload, tillRoll } from "./player.mjs"
 
 after(quit)
 
 async function openThursday() {
   const tab = await openTab()
-  await tab.run(`document.querySelectorAll(".day")[3].click()`)
-  await tab.waitFor(".reading", "Thursday")
+  await chooseDay(tab, "Thursday")
   return tab
 }
 
@@ -38,20 +38,10 @@ test("moving to another window with Space held costs no drop", async () => {
   assert.deepEqual(await tillRoll(tab), roll)
 })
 
-const reload = tab => tab.run("setTimeout(() => location.reload())")
 const waysOut = {
   reloading: reload,
   "closing the tab": tab => tab.send("Page.close"),
   "going to another page": tab => tab.run(`setTimeout(() => location.assign("/coin.svg"))`),
-}
-
-// Fails unless the browser asks its own question.
-async function answer(tab, wayOut, { leaves }) {
-  const asked = tab.next("Page.javascriptDialogOpening")
-  const going = wayOut(tab)
-  assert.equal((await asked).type, "beforeunload")
-  await tab.send("Page.handleJavaScriptDialog", { accept: leaves })
-  await going
 }
 
 for (const [name, wayOut] of Object.entries(waysOut)) {
@@ -81,16 +71,6 @@ test("a reload asks while the first handful falls, and it lands once", async () 
   assert.equal((await tab.texts(".machine .coin.good")).join(), rangTrue ? "1,2,3,4" : "5,6,7,8")
 })
 
-async function openRun(options) {
-  const tab = await openTab(options)
-  await tab.run(`document.querySelector(".run").click()`)
-  await tab.waitFor(".stock .figure", "8")
-  return tab
-}
-
-// A question would stop the page from going, and the test would fail as it waited.
-const leave = (tab, wayOut) => Promise.all([tab.next("Page.loadEventFired"), wayOut(tab)])
-
 test("a reload from a run asks nothing, and the falling handful has landed once", async () => {
   const tab = await openRun()
   await gather(tab, 1, 4)
@@ -114,43 +94,4 @@ test("a page that Back brings out of memory has caught up with another tab", asy
   assert.equal(await tab.run("window.isSamePage"), true)
   await tab.waitFor(".stock .figure", "6")
   assert.deepEqual(await tillRoll(tab), await tillRoll(other))
-})
-
-test("a browser that refuses all storage plays a run, and staying at its question keeps it", async () => {
-  const tab = await openRun({ script: `(${refuseStorage})()` })
-  await cut(tab, 1, 4)
-  await answer(tab, reload, { leaves: false })
-  await cut(tab, 5, 2)
-  assert.deepEqual(await tab.texts(".stock .figure, .plate"), ["6", "Week 1 · Score 0 · Not saved"])
-})
-
-test("a run plays on if the browser begins to refuse storage in the middle of it", async () => {
-  const tab = await openRun()
-  await cut(tab, 1, 4)
-  await tab.run(`for (const method of ["getItem", "setItem", "removeItem"]) {
-    Storage.prototype[method] = () => { throw new DOMException("denied", "SecurityError") }
-  }`)
-  await cut(tab, 5, 2)
-  assert.deepEqual(await tab.texts(".stock .figure, .plate"), ["6", "Week 1 · Score 0 · Not saved"])
-  await answer(tab, reload, { leaves: false })
-})
-
-test("an older page's run is carried over and kept, even if storage is full to the last character", async () => {
-  const tab = await openTab()
-  const older = JSON.stringify({
-    id: 1,
-    solved: [],
-    fakes: [false, false, true, false, false, false, false, false],
-    handfuls: [{ first: 0, size: 4, coin_count: 8 }],
-    drops_left: 7,
-    was_ended: false,
-  })
-  await tab.run(`localStorage.setItem("run", '${older}'); (${fillStorage})()`)
-  for (let visit = 0; visit < 2; visit++) {
-    await leave(tab, reload)
-    await tab.waitFor(".stock .figure", "7")
-    assert.deepEqual(await tab.texts(".plate, .toast"), ["Week 1 · Score 0"])
-    assert.deepEqual(await tillRoll(tab), ["A false ring from coins 1–4."])
-    assert.equal(await tab.run(`localStorage.getItem("run")`), null)
-  }
 })

@@ -3,7 +3,7 @@
 import assert from "node:assert/strict"
 import { after, test } from "node:test"
 import { fillStorage, openTab, quit, refuseStorage } from "./chromium.mjs"
-import { boxesOf, overlap, phones, solve, tillRoll, touch } from "./player.mjs"
+import { boxesOf, click, overlap, phones, solve, tillRoll, touch } from "./player.mjs"
 
 after(quit)
 
@@ -59,8 +59,9 @@ async function openWithBothNotices() {
   await tab.run(`{
     const wait = setTimeout
     window.setTimeout = (callback, delay) => delay > 5000 ? 0 : wait(callback, delay)
-    for (const button of document.querySelectorAll(".run, [aria-label=Mute]")) button.click()
   }`)
+  await click(tab, "[aria-label=Mute]")
+  await click(tab, ".run")
   await tab.waitFor("[role=alert] span", unsavedChange)
   return tab
 }
@@ -84,7 +85,8 @@ test("a notice can be read whole when it comes, even if the page was scrolled", 
     await tab.resize(width, height)
     await tab.setTextSize(textSize)
     for (const cause of ["[aria-label=Mute]", ".run"]) {
-      await tab.run(`scrollTo(0, 200); document.querySelector("${cause}").click()`)
+      await tab.run("scrollTo(0, 200)")
+      await click(tab, cause)
       await tab.waitFor("[role=alert] span", unsavedChange)
       for (const list of await boxesOf(tab, floating)) assert.ok(list.top >= 0 && list.bottom <= height)
       assert.ok(await tab.run(`[...document.querySelectorAll("${floating}")].every(it => it.scrollHeight <= it.clientHeight)`))
