@@ -10,6 +10,8 @@ pub type Layout = List<Bool>
 pub data Handful { first: Size, span: Size, coin_count: Size, nailed: List<Size> = [] }
   where first < coin_count and 1 <= span <= coin_count and not nailed.has(first)
 
+// Saved runs have called the span "size" since before there were empty places, when the two were
+// the same. Another name would make those runs unreadable.
 pub Handful is Json { span as "size" }
 
 // The coin that's reached by counting this many places round the loop, from the handful's first.

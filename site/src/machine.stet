@@ -86,13 +86,7 @@ view Coins() {
     <Coin
       number={index + 1}
       mark={mark}
-      pose={
-        if shop.nailed.find(Size(index)) is some(nail) {
-          poses.on_nail(nail, vault.game.day.fake_count)
-        } else {
-          poses.pose_of(index, vault.game.track, shop.caught, shop.speed, vault.game.in_flight)
-        }
-      }
+      pose={poses.pose_of(index, vault.game, shop.caught, shop.speed)}
       is_hinted={shop.hint?.has(index) else false}
       is_next={index == shop.next_coin}
     />

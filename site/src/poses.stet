@@ -1,6 +1,7 @@
 // Where each coin is drawn.
 import math { pi }
 import ./flight { Flight, ends_at, lands_at, leaves_at }
+import ./game { Game }
 import ./geometry { Point }
 import ./handful { Handful }
 import ./track { Track }
@@ -18,13 +19,16 @@ const between_nails = 84.0
 // A coin reaches the pan before the next one is caught, even at the top pace.
 const milliseconds_to_pan = 180.0
 
-pub fn pose_of(
-  coin: Size,
-  track: Track,
-  caught: Handful?,
-  speed: Size,
-  in_flight: Flight?,
-) -> Pose {
+// `caught` is the handful in the pan, and `speed` is the track's.
+pub fn pose_of(coin: Size, game: Game, caught: Handful?, speed: Size) -> Pose {
+  if game.round.evidence.nailed.find(coin) is some(nail) {
+    return on_nail(nail, game.day.fake_count)
+  }
+
+  off_nail(coin, game.track, caught, speed, game.in_flight)
+}
+
+fn off_nail(coin: Size, track: Track, caught: Handful?, speed: Size, in_flight: Flight?) -> Pose {
   if caught is some(handful) and handful.place_of(coin) is some(place) {
     return dropping_to_pan(place, handful.coins(), track, speed)
   }
@@ -35,7 +39,7 @@ pub fn pose_of(
 }
 
 // There's a nail for each of the day's fakes, and they're used from left to right.
-pub fn on_nail(nail: Size, fake_count: Size) -> Pose {
+fn on_nail(nail: Size, fake_count: Size) -> Pose {
   x = geometry.hub.x + between_nails * (F64(nail) - F64(fake_count - 1) / 2.0)
   Pose { center: Point { x, y: geometry.nail_level }, radius: radius_on_nail }
 }

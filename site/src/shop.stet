@@ -1,4 +1,5 @@
-// Everything that changes the game, and the state that goes with it. The game is in vault.stet.
+// What the views read of the game, and what goes with each move: its sounds, news, hint and score.
+// The game itself is in vault.stet, which makes the moves.
 import ./keeper
 import ./preferences
 import ./sounds

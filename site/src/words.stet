@@ -6,16 +6,16 @@ import ./run { Run, week_of }
 // A list with more parts than this is given as a count, to keep a report to a line or two.
 const most_parts_listed = 4
 
-// Numbers the coins from 1, and shortens each run of three or more, as in "1–4", "7", "8".
+// Numbers the coins from 1, and gives three or more in a row as a range, as in "1–4", "7", "8".
 fn parts_of(coins: [Size]) -> List<Text> {
   var parts = List<Text>(), start: Size = 0
   for at, coin in coins {
     if coins.get(at + 1) == coin + 1 { continue }
-    run = coins[start..at + 1]
-    if run.size >= 3 {
-      parts.push("{run[0] + 1}–{coin + 1}")
+    in_a_row = coins[start..at + 1]
+    if in_a_row.size >= 3 {
+      parts.push("{in_a_row[0] + 1}–{coin + 1}")
     } else {
-      parts.append(run.map(one => "{one + 1}"))
+      parts.append(in_a_row.map(one => "{one + 1}"))
     }
 
     start = at + 1
@@ -24,12 +24,13 @@ fn parts_of(coins: [Size]) -> List<Text> {
   parts
 }
 
-pub fn name_coins(coins: [Size]) -> Text {
-  if parts_of(coins).size > most_parts_listed { "{coins.size} coins" } else { list_coins(coins) }
+// As in "coins 1–4 and 7", or just "9 coins" if the list would be long.
+pub fn list_or_count(coins: [Size]) -> Text {
+  if parts_of(coins).size > most_parts_listed { "{coins.size} coins" } else { list_in_full(coins) }
 }
 
-// A handful is always listed in full, however many empty places break it up.
-pub fn list_coins(coins: [Size]) -> Text {
+// As in "coins 1–4 and 7", however long the list is.
+pub fn list_in_full(coins: [Size]) -> Text {
   require not coins.is_empty()
 
   var parts = parts_of(coins)
@@ -38,14 +39,16 @@ pub fn list_coins(coins: [Size]) -> Text {
   if parts.is_empty() { "{noun} {last}" } else { "{noun} {parts.join(", ")} and {last}" }
 }
 
-fn name_handful(handful: Handful) -> Text {
+// A handful is listed in full, however many empty places break it up, unless it has every coin on
+// the track. Then it's "all 8 coins".
+fn list_or_say_all(handful: Handful) -> Text {
   coins = handful.coins()
-  if coins.size + handful.nailed.size < handful.coin_count { return list_coins(coins) }
+  if coins.size + handful.nailed.size < handful.coin_count { return list_in_full(coins) }
   "all {coins.size} coins{if handful.nailed.is_empty() { "" } else { " on the track" }}"
 }
 
 pub fn result_of(drop: Drop) -> Text {
-  "A {if drop.rang_false { "false" } else { "true" }} ring from {name_handful(drop.handful)}."
+  "A {if drop.rang_false { "false" } else { "true" }} ring from {list_or_say_all(drop.handful)}."
 }
 
 // What a drop proved, given the evidence before it and after it.
@@ -59,9 +62,9 @@ pub fn lesson(before: Evidence, after: Evidence) -> Text {
 
   match (exposed.is_empty(), cleared.is_empty()) {
     (true, true) => "At least one of them is a fake."
-    (true, false) => "That clears {name_coins(cleared)}."
-    (false, true) => "That exposes {name_coins(exposed)}!"
-    (false, false) => "That clears {name_coins(cleared)}, and exposes {name_coins(exposed)}!"
+    (true, false) => "That clears {list_or_count(cleared)}."
+    (false, true) => "That exposes {list_or_count(exposed)}!"
+    (false, false) => "That clears {list_or_count(cleared)}, and exposes {list_or_count(exposed)}!"
   }
 }
 
@@ -83,18 +86,18 @@ pub fn briefing(coin_count: Size, fake_count: Size) -> Text {
 
 pub const instructions = "Hold to gather a handful, and let go to hear it ring."
 
-pub fn hint(handful: Handful) -> Text { "Try {list_coins(handful.coins())}." }
+pub fn hint(handful: Handful) -> Text { "Try {list_in_full(handful.coins())}." }
 
 pub const cost_of_hint = "With a hint, this purse sets no record."
 
 pub fn scene(coin_count: Size, nailed: [Size]) -> Text {
   rolling = "{coin_count - nailed.size} coins roll round a track, over a trap"
   if nailed.is_empty() { return rolling }
-  "{rolling}, with {list_coins(nailed.sorted())} nailed to the counter"
+  "{rolling}, with {list_in_full(nailed.sorted())} nailed to the counter"
 }
 
 pub fn verdict(fakes: [Size]) -> Text {
-  "The {if fakes.size == 1 { "fake was" } else { "fakes were" }} {name_coins(fakes)}."
+  "The {if fakes.size == 1 { "fake was" } else { "fakes were" }} {list_or_count(fakes)}."
 }
 
 pub fn drops_taken(drop_count: Size, par: Size) -> Text {

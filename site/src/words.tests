@@ -1,11 +1,11 @@
 import ./helpers { evidence_from, handful_from }
 import ./round { Round }
 
-test "coins are named by their numbers, in runs" {
-  expect name_coins([2]) == "coin 3"
-  expect name_coins([2, 3]) == "coins 3 and 4"
-  expect name_coins([6, 7, 0, 1, 2]) == "coins 7, 8 and 1–3"
-  expect name_coins([0, 2, 4, 6, 8]) == "5 coins"
+test "coins are named by their numbers, in ranges" {
+  expect list_or_count([2]) == "coin 3"
+  expect list_or_count([2, 3]) == "coins 3 and 4"
+  expect list_or_count([6, 7, 0, 1, 2]) == "coins 7, 8 and 1–3"
+  expect list_or_count([0, 2, 4, 6, 8]) == "5 coins"
 }
 
 fn last_lesson(fake_count: Size, pictures: [Str]) -> Text {
@@ -49,7 +49,7 @@ fn coins_in(name: Str) -> List<Int> {
 test "any choice of ten coins reads back from its name, unless it's long enough to be counted" {
   for bits in 1..1 << 10 {
     coins = List.filled_by(10, coin => Size(coin)).filter(coin => ((bits >> coin) & 1) == 1)
-    name = name_coins(coins)
+    name = list_or_count(coins)
     if name.starts_with("coin") {
       expect coins_in(name) == coins.map(coin => Int(coin))
     } else {
@@ -111,8 +111,8 @@ fn plain_lesson(before: Evidence, after: Evidence, drop: Drop) -> Text {
     return if drop.handful.size() == 1 { "It’s good." } else { "They’re all good." }
   }
 
-  if not cleared.is_empty() { news.push("clears {name_coins(cleared)}") }
-  if not exposed.is_empty() { news.push("exposes {name_coins(exposed)}") }
+  if not cleared.is_empty() { news.push("clears {list_or_count(cleared)}") }
+  if not exposed.is_empty() { news.push("exposes {list_or_count(exposed)}") }
   "That {news.join(", and ")}{if exposed.is_empty() { "." } else { "!" }}"
 }
 

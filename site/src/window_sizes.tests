@@ -1,3 +1,4 @@
+// How the page fits windows of different sizes.
 import test_tabs { BrowserTab, becomes_true, css, wait }
 import ./helpers { run_at, run_with_fakes, take_par, whole_purse }
 import ./player {
