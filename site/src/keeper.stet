@@ -91,7 +91,8 @@ fn is_storage_refused() -> Bool { not Storage.set(:local, storage_key, none) }
 fn Keeper.take_in(edit self, text: Text?) {
   @last_seen = text
   @kept = :nothing
-  if @decode(text else return) is some(run) { @kept = as_saved(run) } else { @remove_last_seen() }
+  found = text else return
+  if @decode(found) is some(run) { @kept = as_saved(run) } else { @remove_last_seen() }
 }
 
 // What an earlier page has saved only counts until this page has had a run. That copy is removed
