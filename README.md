@@ -67,12 +67,12 @@ With forced colors, words and figures take the theme's colors, except on the coi
 
 ## Rules that must always hold
 
-These hold in ordinary rounds and runs alike.
+Unless they say otherwise, these hold in ordinary rounds and runs alike.
 
 1. A handful rings false exactly when it contains a fake.
 2. A coin is marked good or fake only when the results and the stated number of fakes prove it.
 3. While a purse is being played, its fakes never change, and no drop of yours is lost or altered.
-4. A round that's under way only ends when you solve it or agree to leave it, in any browser that lets the page ask.
+4. An ordinary round that's under way only ends when you solve it or agree to leave it, in any browser that lets the page ask.
 5. The coins nailed to the counter are just the fakes that you've exposed in this purse, and the trap never catches one.
 6. A press that catches no coin costs no drop. Nor does one that's interrupted, as by another window, a dialog or another tab's move, which puts its coins back.
 7. A run's drops left are 5, plus what its purses have paid, less one for each handful that you've let go in it, and never below zero.
@@ -107,10 +107,10 @@ The proofs are about *moves*, such as opening the trap, letting go, dealing or l
 - **Rule 1 is proved** for any purse and handful (`Round.drop`). So is it that a handful is just the coins that reached the open trap, in order, and that only closing the trap releases it (`Track.caught`, `Game`).
 - **Rule 2 is proved** (`Evidence.mark`, `Round.marks`). A coin also stays unmarked only while it could be either, and a purse counts as solved exactly when every coin has its true mark (`Round.is_solved`).
 - **Rule 3 is proved** of every move but a new deal. A purse also has as many coins and fakes as its day states, and a falling handful lands once as time passes (`Round`, `Game`).
-- **Rule 4 is proved for the page's own buttons.** Giving up is the only move that deals during a round, and it needs a yes in a dialog (`Game.move_on`, app.stet). The browser's question is only tested.
+- **Rule 4 is proved for the page's own buttons.** Giving up is the only move that deals while a round is under way, and it needs a yes in a dialog (`Game.move_on`, app.stet). The browser's question is only tested.
 - **Rule 5 is proved** of the list of nailed coins, which only grows at its end, and of the trap, which catches every other coin (`nails_just_the_exposed`, `Game`, `Game.caught`).
 - **Rule 6 is proved** for an empty press, however many empty places go by, and for the move that puts coins back (`Game`). That each interruption makes that move is only tested.
-- **Rule 7 is proved,** and the closing accounts add up to it (`Run`, `Game.close_trap`). So are what a purse pays, when a run can go on, when it's over, and that ending it needs a yes (`pay_of`, `Run.go_on`, `comes_back_as_it_was`, app.stet). That the stock starts at 5, which day and week a purse has, and that the trap stays shut just when the run is ended or has no drops are only tested.
+- **Rule 7 is proved,** and the closing accounts add up to it (`Run`, `Game.close_trap`). So are what a purse pays, that the next one is as promised, when a run can go on, when it's over, and that ending it needs a yes (`pay_of`, `Run.go_on`, `comes_back_as_it_was`, app.stet). That the stock starts at 5, which day and week a purse has, and that the trap stays shut just when the run is ended or has no drops are only tested.
 - **Rule 8 is proved only in part.** A run that this version saves reads back with the same fakes, rings and marks, and no move changes one that's over (`reads_back`, `comes_back_as_it_was`, `Run`). The page checks for another tab's moves before it opens the trap, lets go or goes on (app.stet). That the check notices them, and all the rest of saving, is only tested.
 - **Rule 9 is only tested.**
 
@@ -118,20 +118,20 @@ These smaller things are proved too:
 
 - "Possible answers" counts each layout that fits the results once (`Evidence`). The dial gives the share of those that would ring false, to the nearest percent, and says 0, 100 or "sure" exactly when the ring is certain (advice.stet).
 - The lists of coins that were dropped, cleared or exposed are exact, and a solved purse's list of fakes leaves none out (`Handful.coins`, `newly_marked`, `names_coins_truly`).
-- A zigzag's stretch holds a fake, and two zigzags that share a coin get different lanes (clues.stet).
+- A zigzag's stretch holds a fake, and two zigzags that share a coin get different lanes (clues.stet). That the fake is still hidden is only tested.
 - Only time moves the track, and each drop raises the pace until it reaches the top one (`Game`, days.stet).
 - Entering a score keeps the better one, and changes no other (`Ledger`).
-- A true ring never has a harsh tone, nor a false one a pure tone, and no tone is sent unless the speaker is running (sounds.stet).
+- A true ring never has a harsh tone, nor a false one a pure tone, and no tone is sent unless the speaker has just said that it's running (sounds.stet).
 
 ### Where the proofs stop
 
 No claim says what a view draws, which values it passes to the proved functions, or that a key or a frame reaches the game. The claims about the page assume Stet's experimental model of pages, and most claims cover only calls that don't panic.
 
-The game is a var in vault.stet, so no other file can put another in its place. The compiler checks the claims in app.stet, which say who may deal, drop coins, give up, and begin or save a run. These gaps rest on reading the code:
+The game is a var in vault.stet, so no other file can put another in its place. The compiler checks the claims in app.stet, which say who may deal, drop coins, give up, begin a run, or hand one to keeper.stet. These gaps rest on reading the code:
 
 - No claim stops vault.stet itself from assigning another game to its var, lending the var out, or dealing twice for one yes. Nor can one say when the first game is dealt, so `first_game` checks that at run time.
 - A move is any method of `Game`, `Round` or `Run`, so a plain function in their own files could go round the claims. None does.
-- The claims about a run don't say which copy of it a page has. That's up to vault.stet and keeper.stet.
+- The claims about a run don't say which copy of it a page has. That's up to vault.stet and keeper.stet, which also carries an older page's run over by itself.
 
 ### What's only tested
 
@@ -144,7 +144,7 @@ Whatever isn't called proved above is at most tested. That includes the wording 
 
 ## The code
 
-The program and its tests are in site/src. The tests share the helpers in player.tests, which plays the page, and helpers.tests, which builds runs and evidence.
+The program and its tests are in site/src. The tests share the helpers in player.tests, which plays the page, and helpers.tests, which builds runs and evidence. The scripts share test/player.mjs.
 
 | Part | Files |
 |-|-|
@@ -152,6 +152,8 @@ The program and its tests are in site/src. The tests share the helpers in player
 | Positions and sentences | geometry, poses, flight, words |
 | State, input and sound | vault, keeper, shop, scores, preferences, controls, tools, sounds, speaker |
 | Views | app, machine, slate, dial, coin, ripple, scenery, cat, receipt, takings, week, help, warnings |
+
+A view learns how the purse stands from `shop.stage`. The page's three layouts, and every breakpoint, are in app.css.
 
 The page uses Stet's look, icons, dialog, tooltips and shortcuts, data_table for the closing accounts, and toasts for trouble with saving a run. It does without these parts:
 
